@@ -1,0 +1,109 @@
+// Corrects a Reed-Solomon word: the values at 1, 2, ... 156 of a polynomial of low degree, some of
+// which are wrong. The word leaves out the value at 0, which is the one that the restorer wants.
+//
+// This is Blahut's decoder. It finds the polynomial of degree 155 that goes through the whole word,
+// which is the true polynomial plus one that goes through the errors. So its high coefficients come
+// from the errors alone. With e errors, they follow a linear recurrence of length e, which
+// Berlekamp and Massey's algorithm finds. Running that on gives the errors' low coefficients too.
+import ./field { Element, order, unit_count }
+import ./polynomial
+import ./reed_muller { Degree }
+
+pub const word_size = unit_count
+
+// Item i is the value at i + 1. A byte that's outside the field is one more wrong value.
+pub type Word = [u8; word_size]
+
+pub data Correction {
+  coefficients: List<Element>,
+  values: [Element; order],  // These start with the value at 0.
+}
+
+// Returns how many wrong values a word can have, and still be corrected.
+pub fn correction_limit(degree: Degree) -> Size { (word_size - degree - 1) / 2 }
+
+// Returns the polynomial of at most this degree that's within the correction limit of the word, or
+// none if there isn't one.
+pub fn correct(word: Word, degree: Degree) -> Correction? {
+  coefficients = propose(word, degree)
+  correction = Correction { values: polynomial.values(coefficients), coefficients }
+  if correction.error_count(word) > correction_limit(degree) { return none }
+  correction
+}
+
+pub fn Correction.changes(self, word: Word, index: Size) -> Bool {
+  require index < word_size
+
+  word[index] != @values[index + 1]
+}
+
+pub fn Correction.error_count(self, word: Word) -> Size {
+  var count = 0
+  for index in 0..word_size { count += Int(@changes(word, index)) }
+  count
+}
+
+// Returns the true coefficients if the word is within its limit, and meaningless ones if it isn't.
+fn propose(word: Word, degree: Degree) -> List<Element> {
+  mixed = interpolate(word)
+  var errors = copy mixed[degree + 1..]
+  recurrence = shortest_recurrence(errors)
+
+  // Since x^156 is x^0 at every point of the word, the low coefficients come after the high ones.
+  var coefficients = List<Element>()
+  for power in 0..=degree {
+    error = next_term(recurrence, errors)
+    errors.push(error)
+    coefficients.push(field.subtract(mixed[power], error))
+  }
+
+  coefficients
+}
+
+// Returns the coefficients of the polynomial that goes through the whole word. This is an inverse
+// Fourier transform, in which dividing by 156 is negating.
+fn interpolate(word: Word) -> List<Element> {
+  by_exponent = List.filled_by(word_size, i => Element(word[field.generator_power(i) - 1] % order))
+  sums = polynomial.values(by_exponent)
+  List.filled_by(word_size, power => field.subtract(0, sums[field.generator_power(-power)]))
+}
+
+// A recurrence gives each term as a weighted sum of those before it. The first weight is for the
+// latest of them.
+fn next_term(recurrence: [Element], terms: [Element]) -> Element {
+  require recurrence.size <= terms.size <= word_size
+
+  var sum = 0
+  for back, weight in recurrence { sum += weight * terms[terms.size - 1 - back] }
+  sum % order
+}
+
+// Berlekamp and Massey's algorithm. When the recurrence misses a term, it's mended with a multiple
+// of the one that was in use before it last grew, whose own miss cancels this one.
+fn shortest_recurrence(terms: [Element]) -> List<Element> {
+  var recurrence = List<Element>(), earlier = List<Element>()
+  var earlier_miss: Element = 1, earlier_at = -1
+  for at, term in terms {
+    miss = field.subtract(term, next_term(recurrence, terms[..at]))
+    if miss == 0 { continue }
+
+    scale = field.divide(miss, earlier_miss)
+    gap = at - earlier_at
+    var mended = copy recurrence
+    mended.grow_to(gap + earlier.size, 0)
+    mended[gap - 1] = field.add(mended[gap - 1], scale)
+    for i, weight in earlier {
+      mended[gap + i] = field.subtract(mended[gap + i], field.multiply(scale, weight))
+    }
+
+    if mended.size > recurrence.size {
+      earlier = recurrence
+      earlier_miss = miss
+      earlier_at = at
+    }
+
+    recurrence = mended
+  }
+
+  recurrence
+}
