@@ -12,3 +12,29 @@ Point is Shown {
 
 // Returns the place of this point's tile, when the tiles are listed row by row.
 pub fn Point.index(self) -> Size { @y * order + @x }
+
+// Every point is on a line of each slope. The slope `order` stands for a vertical line.
+pub const slope_count = order + 1
+
+pub type Slope = Int where 0 <= it < slope_count
+pub data Line { start: Point, slope: Slope }
+
+// Returns how far one step along the line goes, to the right and down.
+pub fn Line.step(self) -> (Element, Element) {
+  if @slope == order { (0, 1) } else { (1, @slope) }
+}
+
+// Returns the point that's this many steps from the start.
+pub fn Line.point(self, steps: Element) -> Point {
+  (right, down) = @step()
+  Point { x: (@start.x + steps * right) % order, y: (@start.y + steps * down) % order }
+}
+
+test "the lines through a point cover each other point once" (start: Point) {
+  var visits = List.filled(tile_count, 0)
+  for slope in 0..slope_count {
+    for steps in 1..order { visits[Line { start, slope }.point(steps).index()] += 1 }
+  }
+
+  for index, count in visits { expect count == Int(index != start.index()) }
+}
