@@ -29,6 +29,7 @@ pub data Header { degree: Degree, letter_count: Size, alphabet: Alphabet }
 
 pub table Flaw | message: Str {
   not_a_mosaic | "isn't a mosaic"
+  too_large    | "is too large to be a mosaic"
   wrong_size   | "has been cut short or added to, so its tiles can't be found"
   bad_header   | "has a damaged header, and only damaged tiles can be restored"
 }

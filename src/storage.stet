@@ -1,0 +1,38 @@
+// Mosaics on disk. Each change replaces the whole file at once, and changes take turns.
+import io
+import ./header { Flaw, Header, file_size }
+import ./plane { Point, tile_count }
+
+// An open mosaic, whose tiles stay on disk until they're asked for.
+pub type Reader { file: io.File, pub readonly header: Header }
+
+pub fn open(path: Path) -> Reader {
+  file = io.open(path)
+  size = file.size()
+  bytes = file.read_exact(0, min(size, header.size)) else fail Flaw.wrong_size
+  Reader { header: header.decode(bytes, size), file }
+}
+
+pub fn Reader.tile(self, point: Point) -> u8 {
+  bytes = @file.read_exact(header.size + point.index(), 1) else fail Flaw.wrong_size
+  bytes[0]
+}
+
+// Saves a new mosaic. It may replace an older one, however damaged, but no other contents.
+pub fn create(path: Path, new_header: Header, tiles: [u8]) {
+  require tiles.size == tile_count
+
+  update(path, had => {
+    if had is some(bytes) and not bytes.is_empty() and not bytes.starts_with(header.signature) {
+      fail Flaw.not_a_mosaic
+    }
+
+    concat([new_header.encode(), tiles])
+  })
+}
+
+fn update<E>(path: Path, change: readonly fn([u8]?) -> List<u8> fails E | Flaw | io.Error) {
+  io.update(path, max_bytes: file_size, change) catch io.Error { reason: :too_large, .. } {
+    fail Flaw.too_large
+  }
+}
