@@ -66,7 +66,7 @@ fn ask(path: Path, position: options.Position, settings: options.Ask) -> u8 {
     .map(line => restorer.inspect(line, mosaic.header.degree, at => mosaic.tile(at)))
 
   Console.print("Letter {position} of {mosaic.header.letter_count} is at {point}. Seed {seed}.")
-  Console.print(report.query(mosaic.header, inspections))
+  Console.print(report.query(mosaic.header, inspections, settings.detail))
   if restorer.answer(inspections) is none { exit_declined } else { 0 }
 }
 

@@ -106,3 +106,54 @@ test "a file that isn't a mosaic is neither read nor replaced" with scenarios {
 test "whatever fails during a build, the mosaic is the old one or the new one" with scenarios {
   with_mosaic(() => check_all_or_nothing("build m Veni"))
 }
+
+// Reads a picture back, and returns the index of each tile that has a dot.
+fn dotted_tiles(output: Str) -> Set<Int> {
+  var found = Set<Int>()
+  top = output.lines().find_where(line => line.starts_with("─")) else panic("there's no picture")
+  for row, line in output.lines()[top + 1..top + 41] {
+    for column, cell in line.char_list() {
+      for bit, (x, y) in [(0, 0), (0, 1), (0, 2), (1, 0), (1, 1), (1, 2), (0, 3), (1, 3)] {
+        if (Int(cell) >> bit) & 1 == 1 { found.add((4 * row + y) * 157 + 2 * column + x) }
+      }
+    }
+  }
+
+  found
+}
+
+test "a report shows just the tiles that it depends on" with scenarios {
+  with_mosaic(() => {
+    map = run_command("ask m 3 --seed 1 --lines 15")
+    list = run_command("ask m 3 --seed 1 --lines 15 --detail list")
+    shown = dotted_tiles(map.stdout)
+    expect shown.size == 2340 and map.stdout.contains("Inspected 2,340 of 24,649 tiles (9.5%)")
+
+    var bytes = contents("m")
+    for index in 0..tile_count {
+      if not shown.has(index) { bytes[header.size + index] = 255 }
+    }
+
+    write_file("m", bytes)
+    expect run_command("ask m 3 --seed 1 --lines 15") == map
+    expect Set.of(
+      list.stdout.lines().filter(line => line.starts_with("  (")).map(line => Text(line))
+    ) == Set.of(shown.keys().map(i => "  ({i % 157}, {i / 157}) {bytes[header.size + i]}"))
+  })
+}
+
+test "a report points out the tile that a line corrected" with scenarios {
+  with_mosaic(() => {
+    // One step from (78, 78) at slope 111 is (79, 32).
+    var bytes = contents("m")
+    bytes[header.size + 32 * 157 + 79] = 9
+    write_file("m", bytes)
+
+    query = "ask m 1 --seed 1 --lines 1"
+    finding = "\nLine 1, slope 111: corrected 1 tile, and votes for 'C'\n"
+    expect run_command(query).stdout.contains("{finding}  ⣇{"⣀".repeat(77)}\n")
+    expect run_command("{query} --detail list").stdout
+      .contains("{finding}  (79, 32) 9 -> 50\n  (80, 143) 125\n")
+    expect run_command("{query} --detail brief").stdout.contains("{finding}\nAnswer: 'C'")
+  })
+}

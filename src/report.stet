@@ -1,10 +1,14 @@
 // Words the restorer's findings.
 import ./field { Element, order }
 import ./header { Header }
-import ./plane { Line, tile_count }
+import ./picture
+import ./plane { Line, Point, tile_count }
 import ./reed_muller { Degree }
 import ./reed_solomon { correction_limit, word_size }
 import ./restorer { Inspection }
+
+// How a report shows the tiles that were inspected.
+pub type Detail = map | list | brief
 
 pub const caution = """
   Caution: an answer is right if most lines are within their correction limit,
@@ -21,17 +25,57 @@ pub fn share(count: Size) -> Text {
   "{count.with_commas()} of {tile_count.with_commas()} tiles ({percent.to_fixed(1)}%)"
 }
 
-// Returns what each line says, how much was read, and the outcome of the vote.
-pub fn query(header: Header, inspections: [Inspection]) -> Text {
+// Returns which tiles were inspected, what each line says, and the outcome of the vote.
+pub fn query(header: Header, inspections: [Inspection], detail: Detail) -> Text {
   claim result.ends_with(caution)
 
-  var rows = [limit_sentence(header.degree)].list()
-  for i, inspection in inspections {
-    rows.push("Line {i + 1}, {direction(inspection.line)}: {finding(header, inspection)}")
+  var text = ""
+  points = inspections.flat_map(each => inspected_points(each.line))
+  text.add("Inspected {share(points.size)}")
+  text.add(if detail is :map { ", shown as dots:\n{picture.map(points)}\n" } else { ".\n" })
+  text.add("{limit_sentence(header.degree)}\n")
+  match detail {
+    :map => text.add("Each line is laid flat below. A tall bar is a tile that it corrected.\n")
+    :list => text.add("Each tile is listed as (x, y) value, and -> gives its correction.\n")
+    :brief => {}
   }
 
-  rows.push("Inspected {share(inspections.size * word_size)}.")
-  "{rows.join("\n")}\n\n{verdict(header, inspections)}\n{caution}"
+  for i, inspection in inspections {
+    text.add("Line {i + 1}, {direction(inspection.line)}: {finding(header, inspection)}\n")
+    match detail {
+      :map => text.add(tile_strip(inspection))
+      :list => text.add(tile_list(inspection))
+      :brief => {}
+    }
+  }
+
+  text.add("\n{verdict(header, inspections)}\n")
+  text + caution
+}
+
+fn inspected_points(line: Line) -> List<Point> {
+  List.filled_by(word_size, index => restorer.inspected_point(line, index))
+}
+
+// A line that couldn't be corrected has no strip, since nobody knows which of its tiles are wrong.
+fn tile_strip(inspection: Inspection) -> Text {
+  correction = inspection.correction else return ""
+  changes = List.filled_by(word_size, index => correction.changes(inspection.tiles, index))
+  "  {picture.strip(changes)}\n"
+}
+
+fn tile_list(inspection: Inspection) -> Text {
+  var text = ""
+  for index, point in inspected_points(inspection.line) {
+    text.add("  {point} {inspection.tiles[index]}")
+    if inspection.correction is some(correction) and correction.changes(inspection.tiles, index) {
+      text.add(" -> {correction.values[index + 1]}")
+    }
+
+    text.push('\n')
+  }
+
+  text
 }
 
 fn direction(line: Line) -> Text {
