@@ -7,11 +7,13 @@ import ./alphabet
 import ./field { order }
 import ./header { Flaw, Header }
 import ./options { Command }
+import ./picture
 import ./plane { Point, tile_count }
 import ./reed_muller { Degree, capacity, max_degree }
 import ./report
 import ./restorer
 import ./storage
+import ./vandal
 
 const exit_declined = 1
 const exit_error = 2
@@ -38,6 +40,9 @@ fn main() -> u8 {
 fn run(command: Command) -> u8 {
   match command {
     :build(file, text, settings) => build(file.path(), text, settings)
+    :scratch(file, settings) => scratch(file.path(), settings)
+    :splash(file, settings) => splash(file.path(), settings)
+    :repaint(file, settings) => repaint(file.path(), settings)
     :ask(file, position, settings) => return ask(file.path(), position, settings)
   }
 
@@ -55,6 +60,48 @@ fn build(path: Path, text: Text?, settings: options.Build) {
   storage.create(path, new_header, reed_muller.encode(values, degree))
   Console.print("Hid {letters.size.with_noun("letter")} in {tile_count.with_commas()} tiles.")
   Console.print(report.limit_sentence(degree))
+}
+
+fn scratch(path: Path, settings: options.Scratch) {
+  vandalise(path, settings.seed, (_, edit tiles, edit rng) => {
+    for _ in 0..settings.count { vandal.scratch(edit tiles, edit rng) }
+  })
+}
+
+fn splash(path: Path, settings: options.Splash) {
+  vandalise(path, settings.seed, (found, edit tiles, edit rng) => {
+    for i in 0..settings.count {
+      centre = if i == 0 and settings.letter is some(position) {
+        locate(found, position)
+      } else {
+        vandal.random_point(edit rng)
+      }
+
+      vandal.splash(edit tiles, edit rng, centre, settings.radius)
+    }
+  })
+}
+
+fn repaint(path: Path, settings: options.Repaint) {
+  vandalise(path, settings.seed, (_, edit tiles, edit rng) => {
+    vandal.repaint(edit tiles, edit rng, settings.percent)
+  })
+}
+
+// Saves one act of vandalism, and shows which tiles it changed.
+fn vandalise<E>(
+  path: Path,
+  requested_seed: Int?,
+  act: readonly fn(Header, edit [u8], edit random.Rng) fails E,
+) {
+  seed = choose_seed(requested_seed)
+  changed = storage.change_tiles(path, (found, edit tiles) => {
+    var rng = random.new(seed)
+    act(found, edit tiles, edit rng)
+  })
+
+  Console.print(picture.map(changed))
+  Console.print("Changed {report.share(changed.size)}, shown as dots. Seed {seed}.")
 }
 
 fn ask(path: Path, position: options.Position, settings: options.Ask) -> u8 {

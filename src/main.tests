@@ -1,6 +1,7 @@
 // These tests run the real main on a simulated machine.
 import server/scenarios {
-  CommandResult, check_all_or_nothing, read_file, read_file_bytes, run_command, write_file,
+  CommandResult, check_all_or_nothing, check_concurrent, read_file, read_file_bytes, run_command,
+  write_file,
 }
 
 // Runs a test's commands on a machine where the mosaic `m` says "Carpe diem".
@@ -156,4 +157,88 @@ test "a report points out the tile that a line corrected" with scenarios {
       .contains("{finding}  (79, 32) 9 -> 50\n  (80, 143) 125\n")
     expect run_command("{query} --detail brief").stdout.contains("{finding}\nAnswer: 'C'")
   })
+}
+
+table Act | arguments: Str {
+  scratch | "scratch m"
+  splash  | "splash m --letter 1"
+  repaint | "repaint m --percent 30"
+}
+
+test "vandalism changes just the tiles that it shows, and a seed repeats it" with scenarios {
+  act = each(Act.all)
+  with_mosaic(() => {
+    before = contents("m")
+    result = run_command(act.arguments)
+    after = contents("m")
+    changed = List.filled_by(before.size, at => at).filter(at => before[at] != after[at])
+    expect changed.size > 1000 and after.size == before.size
+    expect dotted_tiles(result.stdout) == Set.of(changed.map(at => at - header.size))
+    expect result.stdout.contains("Changed {changed.size.with_commas()} of 24,649 tiles")
+
+    seed = result.stdout.trim().trim_suffix(".").cut_last(' ').1 else panic("there's no seed")
+    write_file("m", before)
+    expect run_command("{act.arguments} --seed {seed}") == result and contents("m") == after
+  })
+}
+
+test "a letter survives all three kinds of vandalism, and the loss of its own tile" with scenarios {
+  with_mosaic(() => {
+    clean = contents("m")
+    for act in ["scratch m", "splash m --letter 1", "repaint m"] {
+      expect run_command("{act} --seed 1").exit_code == 0
+    }
+
+    expect contents("m")[header.size + 78 * 157 + 78] != 'C'
+
+    // These are the slopes that seed 1 draws. The level line runs along a scratch, and right
+    // through the splash, so it alone is over its limit.
+    damaged = contents("m")
+    expect [111, 82, 91, 63, 0, 26, 16].filter(slope => {
+      places = List.filled_by(156, i => 643 + (78 + (i + 1) * slope) % 157 * 157 + (79 + i) % 157)
+      places.count(at => damaged[at] != clean[at]) > 71
+    }) == [0]
+
+    expect verdict("m 1 --seed 1") == "Answer: 'C', by 6 of 7 lines."
+
+    expect run_command("repaint m --percent 70 --seed 2").exit_code == 0
+    expect verdict("m 1 --seed 1") == "No answer: no letter has a majority of the 7 lines."
+  })
+}
+
+test "vandalism leaves alone whatever isn't a sound mosaic file" with scenarios {
+  act = each(Act.all)
+  with_mosaic(() => {
+    var bad_header = contents("m")
+    bad_header[8] = 13
+    for (bytes, flaw) in [
+      (copy "precious".bytes, Flaw.not_a_mosaic),
+      (copy contents("m")[..1000], Flaw.wrong_size),
+      (contents("m") + [0], Flaw.too_large),
+      (bad_header, Flaw.bad_header),
+    ] {
+      write_file("m", bytes)
+      expect run_command(act.arguments) == refused("the file {flaw.message}")
+      expect contents("m") == bytes
+    }
+
+    expect run_command("{act.name} x") == refused("\"x\": no such file or folder")
+    expect read_file_bytes("x") is none
+  })
+}
+
+test "whatever fails during vandalism, it's done wholly or not at all" with scenarios {
+  with_mosaic(() => check_all_or_nothing("splash m --seed 1"))
+}
+
+test "two commands at once act as if one ran after the other" with scenarios {
+  set_time_limit(120s)
+  commands = [
+    "build m Veni",
+    "scratch m --seed 1",
+    "splash m --seed 1",
+    "ask m 1 --lines 1 --seed 1",
+  ]
+  (first, second) = each((0, 1), (1, 0), (1, 2), (2, 3), (3, 0))
+  with_mosaic(() => check_concurrent(commands[first], commands[second]))
 }

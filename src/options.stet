@@ -1,27 +1,47 @@
 // The command line. The comments beside the cases and fields are its help.
 import cli
-import ./reed_muller { max_degree }
+import ./reed_muller { Degree }
 import ./report { Detail }
-import ./restorer { max_lines }
+import ./restorer { LineCount }
+import ./vandal { Percent, Radius }
 
 // Hides an inscription in a mosaic, lets you deface it, and recovers its letters.
 pub type Command =
   | build(file: cli.File, text: Text?, Build)   // hide TEXT, or standard input, in a new mosaic
+  | scratch(file: cli.File, Scratch)            // drag a nail across the mosaic
+  | splash(file: cli.File, Splash)              // throw paint at it
+  | repaint(file: cli.File, Repaint)            // give random tiles random values
   | ask(file: cli.File, letter: Position, Ask)  // recover one letter, counting from 1
 
 pub data Build {
-  degree: DegreeOption?,  // 12 by default, or more if the text needs it
+  degree: Degree?,  // 12 by default, or more if the text needs it
+}
+
+pub data Scratch {
+  count: Count = 12,  // how many scratches
+  seed: Int?,         // repeat the random choices of an earlier run
+}
+
+pub data Splash {
+  count: Count = 3,     // how many splashes
+  radius: Radius = 14,  // the size of each, in tiles
+  letter: Position?,    // aim the first one at this letter
+  seed: Int?,           // repeat the random choices of an earlier run
+}
+
+pub data Repaint {
+  percent: Percent = 20,  // how much of the mosaic
+  seed: Int?,             // repeat the random choices of an earlier run
 }
 
 pub data Ask {
-  lines: LinesOption = 7,  // how many lines to draw
-  detail: Detail = :map,   // how to show the inspected tiles
-  seed: Int?,              // repeat the random choices of an earlier run
+  lines: LineCount = 7,   // how many lines to draw
+  detail: Detail = :map,  // how to show the inspected tiles
+  seed: Int?,             // repeat the random choices of an earlier run
 }
 
 pub type Position = Int where it >= 1, "counts from 1"
-type DegreeOption = Int where 0 <= it <= max_degree
-type LinesOption = Int where 1 <= it <= max_lines
+type Count = Int where 1 <= it <= 1000  // That many scratches leave hardly a tile.
 
 pub Command is cli.Cli
 Ask is cli.Cli { detail as "--detail" }

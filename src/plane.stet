@@ -13,6 +13,12 @@ Point is Shown {
 // Returns the place of this point's tile, when the tiles are listed row by row.
 pub fn Point.index(self) -> Size { @y * order + @x }
 
+pub fn points_where(is_wanted: fn(Point) -> Bool) -> List<Point> {
+  List
+    .filled_by(tile_count, index => Point { x: index % order, y: index / order })
+    .filter(is_wanted)
+}
+
 // Every point is on a line of each slope. The slope `order` stands for a vertical line.
 pub const slope_count = order + 1
 

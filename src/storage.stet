@@ -14,7 +14,7 @@ pub fn open(path: Path) -> Reader {
 }
 
 pub fn Reader.tile(self, point: Point) -> u8 {
-  bytes = @file.read_exact(header.size + point.index(), 1) else fail Flaw.wrong_size
+  bytes = @file.read_exact(offset(point), 1) else fail Flaw.wrong_size
   bytes[0]
 }
 
@@ -22,17 +22,32 @@ pub fn Reader.tile(self, point: Point) -> u8 {
 pub fn create(path: Path, new_header: Header, tiles: [u8]) {
   require tiles.size == tile_count
 
-  update(path, had => {
+  io.update(path, max_bytes: file_size, had => {
     if had is some(bytes) and not bytes.is_empty() and not bytes.starts_with(header.signature) {
       fail Flaw.not_a_mosaic
     }
 
     concat([new_header.encode(), tiles])
-  })
-}
-
-fn update<E>(path: Path, change: readonly fn([u8]?) -> List<u8> fails E | Flaw | io.Error) {
-  io.update(path, max_bytes: file_size, change) catch io.Error { reason: :too_large, .. } {
+  }) catch io.Error { reason: :too_large, .. } {
     fail Flaw.too_large
   }
 }
+
+// Lets `deface` edit a mosaic's tiles but not its header, and returns the points that it changed.
+pub fn change_tiles<E>(path: Path, deface: readonly fn(Header, edit [u8]) fails E) -> List<Point> {
+  var changed = List<Point>()
+  io.update(path, max_bytes: file_size, had => {
+    before = had else fail io.error(path, :missing)
+    found = header.decode(before, before.size)
+    var after = copy before
+    deface(found, edit after[header.size..])
+    changed = plane.points_where(point => after[offset(point)] != before[offset(point)])
+    after
+  }) catch io.Error { reason: :too_large, .. } {
+    fail Flaw.too_large
+  }
+
+  changed
+}
+
+fn offset(point: Point) -> Size { header.size + point.index() }
