@@ -4,7 +4,7 @@ import io
 import random
 import system
 import ./alphabet
-import ./field { order }
+import ./field { Element, order }
 import ./header { Flaw, Header }
 import ./options { Command }
 import ./picture
@@ -44,6 +44,7 @@ fn run(command: Command) -> u8 {
     :splash(file, settings) => splash(file.path(), settings)
     :repaint(file, settings) => repaint(file.path(), settings)
     :ask(file, position, settings) => return ask(file.path(), position, settings)
+    :read(file, settings) => return read_all(file.path(), settings)
   }
 
   0
@@ -109,12 +110,29 @@ fn ask(path: Path, position: options.Position, settings: options.Ask) -> u8 {
   point = locate(mosaic.header, position)
   seed = choose_seed(settings.seed)
   var rng = random.new(seed)
-  inspections = restorer.draw_lines(edit rng, point, settings.lines)
-    .map(line => restorer.inspect(line, mosaic.header.degree, at => mosaic.tile(at)))
+  inspections =
+    restorer.survey(edit rng, point, mosaic.header.degree, settings.lines, at => mosaic.tile(at))
 
   Console.print("Letter {position} of {mosaic.header.letter_count} is at {point}. Seed {seed}.")
   Console.print(report.query(mosaic.header, inspections, settings.detail))
   if restorer.answer(inspections) is none { exit_declined } else { 0 }
+}
+
+// Makes a query for each letter. Between them they inspect most tiles, so those are loaded at once.
+fn read_all(path: Path, settings: options.Read) -> u8 {
+  mosaic = storage.open(path)
+  tiles = mosaic.all_tiles()
+  degree = mosaic.header.degree
+  seed = choose_seed(settings.seed)
+  var rng = random.new(seed), answers = List<Element?>()
+  for index in 0..mosaic.header.letter_count {
+    point = reed_muller.letter_point(degree, index)
+    inspections = restorer.survey(edit rng, point, degree, settings.lines, at => tiles[at.index()])
+    answers.push(restorer.answer(inspections))
+  }
+
+  Console.print(report.inscription(mosaic.header, answers, seed))
+  if answers.any(answer => answer is none) { exit_declined } else { 0 }
 }
 
 // Returns the letters of the argument, or else of standard input without its last line ending.

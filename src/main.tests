@@ -242,3 +242,47 @@ test "two commands at once act as if one ran after the other" with scenarios {
   (first, second) = each((0, 1), (1, 0), (1, 2), (2, 3), (3, 0))
   with_mosaic(() => check_concurrent(commands[first], commands[second]))
 }
+
+test "an untouched mosaic reads back as its text" (text: Text) with scenarios {
+  set_time_limit(120s)
+  expected = text.char_list()
+      .first_items(30)
+      .filter(letter => not letter.is_unsafe_to_print())
+      .map(letter => "{letter}")
+      .join("")
+    + "."
+  with_mosaic(() => {
+    expect run_command("build m", input: expected).exit_code == 0
+    result = run_command("read m --lines 1")
+    expect result.exit_code == 0 and result.stdout.lines()[0] == expected
+  })
+}
+
+test "reading keeps tabs and line breaks, and names other control characters" with scenarios {
+  with_mosaic(() => {
+    expect run_command("build m", input: "a\tb\n\u{1b}").exit_code == 0
+    expect run_command("read m --seed 5") == CommandResult {
+      stdout: "a\tb\n<U+001B>\n\nAnswered 5 of 5 letters. Seed 5.\n{report.caution}\n",
+    }
+  })
+}
+
+test "reading leaves a gap for each letter that has no majority" with scenarios {
+  with_mosaic(() => {
+    expect run_command("build m abc --degree 1").exit_code == 0
+    expect run_command("repaint m --percent 100").exit_code == 0
+    summary = "Answered 0 of 3 letters, and put ░ where there was no majority. Seed 5."
+    expect run_command("read m --seed 5")
+      == CommandResult { exit_code: 1, stdout: "░░░\n\n{summary}\n{report.caution}\n" }
+  })
+}
+
+test "near the limit some letters are declined, and the rest are right" with scenarios {
+  with_mosaic(() => {
+    expect run_command("repaint m --percent 46 --seed 1").exit_code == 0
+    result = run_command("read m --seed 1")
+    found = result.stdout.lines()[0].char_list()
+    expect result.exit_code == 1 and 1 <= found.count(letter => letter == '░') <= 9
+    for i, letter in "Carpe diem".char_list() { expect found[i] == letter or found[i] == '░' }
+  })
+}

@@ -12,6 +12,7 @@ pub type Command =
   | splash(file: cli.File, Splash)              // throw paint at it
   | repaint(file: cli.File, Repaint)            // give random tiles random values
   | ask(file: cli.File, letter: Position, Ask)  // recover one letter, counting from 1
+  | read(file: cli.File, Read)                  // ask for every letter in turn
 
 pub data Build {
   degree: Degree?,  // 12 by default, or more if the text needs it
@@ -38,6 +39,11 @@ pub data Ask {
   lines: LineCount = 7,   // how many lines to draw
   detail: Detail = :map,  // how to show the inspected tiles
   seed: Int?,             // repeat the random choices of an earlier run
+}
+
+pub data Read {
+  lines: LineCount = 7,  // how many lines to draw for each letter
+  seed: Int?,            // repeat the random choices of an earlier run
 }
 
 pub type Position = Int where it >= 1, "counts from 1"

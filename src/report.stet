@@ -10,6 +10,8 @@ import ./restorer { Inspection }
 // How a report shows the tiles that were inspected.
 pub type Detail = map | list | brief
 
+const gap = "░"
+
 pub const caution = """
   Caution: an answer is right if most lines are within their correction limit,
   which the restorer can't check. Heavy or cunning damage can fool it.
@@ -51,6 +53,33 @@ pub fn query(header: Header, inspections: [Inspection], detail: Detail) -> Text 
 
   text.add("\n{verdict(header, inspections)}\n")
   text + caution
+}
+
+// Returns the answers to a query for each letter, as one text.
+pub fn inscription(header: Header, answers: [Element?], seed: Int) -> Text {
+  claim result.ends_with(caution)
+
+  var text = ""
+  for answer in answers {
+    text.add(if answer is some(value) { printable(header.alphabet.letters[value]) } else { gap })
+  }
+
+  declined = answers.count(answer => answer is none)
+  text.add(
+    "\n\nAnswered {(answers.size - declined).with_commas()} of {answers.size.with_noun("letter")}"
+  )
+  if declined > 0 { text.add(", and put {gap} where there was no majority") }
+  text.add(". Seed {seed}.\n")
+  text + caution
+}
+
+// A fooled restorer can give any letter, including one that a terminal would act on.
+fn printable(letter: Char) -> Text {
+  if letter.is_unsafe_to_print() and letter is not '\n' | '\t' {
+    "<{code_point(letter)}>"
+  } else {
+    "{letter}"
+  }
 }
 
 fn inspected_points(line: Line) -> List<Point> {

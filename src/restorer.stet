@@ -21,8 +21,19 @@ pub fn Inspection.vote(self) -> Element? {
   correction.values[0]
 }
 
+// Inspects some random lines through a point. `answer` takes the vote.
+pub fn survey<E>(
+  edit rng: random.Rng,
+  point: Point,
+  degree: Degree,
+  count: LineCount,
+  read_tile: fn(Point) -> u8 fails E,
+) -> List<Inspection> {
+  draw_lines(edit rng, point, count).map(line => inspect(line, degree, read_tile))
+}
+
 // Returns different lines through the point, so no two of them share any other tile.
-pub fn draw_lines(edit rng: random.Rng, start: Point, count: LineCount) -> List<Line> {
+fn draw_lines(edit rng: random.Rng, start: Point, count: LineCount) -> List<Line> {
   rng.sample(List.filled_by(slope_count, slope => Slope(slope)), count)
     .map(slope => Line { start, slope })
 }
@@ -35,7 +46,7 @@ pub fn inspected_point(line: Line, index: Size) -> Point {
 }
 
 // Reads and corrects one line. The tile at its start isn't read, since a vandal would aim there.
-pub fn inspect<E>(line: Line, degree: Degree, read_tile: fn(Point) -> u8 fails E) -> Inspection {
+fn inspect<E>(line: Line, degree: Degree, read_tile: fn(Point) -> u8 fails E) -> Inspection {
   var tiles = [u8(0); word_size]
   for index in 0..word_size { tiles[index] = read_tile(inspected_point(line, index)) }
   Inspection { line, tiles, correction: reed_solomon.correct(tiles, degree) }

@@ -18,6 +18,10 @@ pub fn Reader.tile(self, point: Point) -> u8 {
   bytes[0]
 }
 
+pub fn Reader.all_tiles(self) -> List<u8> {
+  @file.read_exact(header.size, tile_count) else fail Flaw.wrong_size
+}
+
 // Saves a new mosaic. It may replace an older one, however damaged, but no other contents.
 pub fn create(path: Path, new_header: Header, tiles: [u8]) {
   require tiles.size == tile_count
