@@ -43,6 +43,7 @@ fn run(command: Command) -> u8 {
     :scratch(file, settings) => scratch(file.path(), settings)
     :splash(file, settings) => splash(file.path(), settings)
     :repaint(file, settings) => repaint(file.path(), settings)
+    :forge(file, text, settings) => forge(file.path(), text, settings)
     :ask(file, position, settings) => return ask(file.path(), position, settings)
     :read(file, settings) => return read_all(file.path(), settings)
   }
@@ -51,7 +52,8 @@ fn run(command: Command) -> u8 {
 }
 
 fn build(path: Path, text: Text?, settings: options.Build) {
-  letters = read_inscription(text)
+  letters =
+    decode_text(if text is some(given) { system.raw_name_bytes(given) } else { read_input() })
   degree = choose_degree(letters.size, settings.degree)
   symbols = alphabet.covering(letters)
     else fail Refusal { message: "the text has more than {order} different letters" }
@@ -86,6 +88,17 @@ fn splash(path: Path, settings: options.Splash) {
 fn repaint(path: Path, settings: options.Repaint) {
   vandalise(path, settings.seed, (_, edit tiles, edit rng) => {
     vandal.repaint(edit tiles, edit rng, settings.percent)
+  })
+}
+
+// The header is out of a vandal's reach, so a forgery has to keep to its length and its alphabet.
+fn forge(path: Path, text: Str, settings: options.Forge) {
+  letters = decode_text(system.raw_name_bytes(text))
+  vandalise(path, settings.seed, (found, edit tiles, edit rng) => {
+    if letters.size > found.letter_count { fail too_few_letters(found) }
+    values = found.alphabet.spell(letters)
+      else fail Refusal { message: "the text has a letter that this mosaic's alphabet lacks" }
+    vandal.forge(edit tiles, edit rng, settings.percent, reed_muller.encode(values, found.degree))
   })
 }
 
@@ -135,14 +148,13 @@ fn read_all(path: Path, settings: options.Read) -> u8 {
   if answers.any(answer => answer is none) { exit_declined } else { 0 }
 }
 
-// Returns the letters of the argument, or else of standard input without its last line ending.
-fn read_inscription(argument: Text?) -> List<Char> {
-  bytes = if argument is some(text) { system.raw_name_bytes(text) } else { read_input() }
+fn decode_text(bytes: [u8]) -> List<Char> {
   decoded = bytes.utf8() else fail Refusal { message: "the text isn't UTF-8" }
   if decoded.is_empty() { fail Refusal { message: "the text is empty" } }
   decoded.char_list()
 }
 
+// Returns standard input without its last line ending.
 fn read_input() -> List<u8> {
   // A letter takes at most four bytes, and a line ending two.
   input = io.read_stdin(4 * capacity(max_degree) + 2) catch io.Error { reason: :too_large, .. } {
@@ -165,11 +177,12 @@ fn too_long(degree: Degree) -> Refusal {
   Refusal { message: "the text is too long: degree {degree} holds {room}" }
 }
 
-fn locate(header: Header, position: options.Position) -> Point {
-  if position > header.letter_count {
-    fail Refusal { message: "the inscription has only {header.letter_count.with_noun("letter")}" }
-  }
+fn too_few_letters(header: Header) -> Refusal {
+  Refusal { message: "the inscription has only {header.letter_count.with_noun("letter")}" }
+}
 
+fn locate(header: Header, position: options.Position) -> Point {
+  if position > header.letter_count { fail too_few_letters(header) }
   reed_muller.letter_point(header.degree, position - 1)
 }
 

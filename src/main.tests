@@ -163,6 +163,7 @@ table Act | arguments: Str {
   scratch | "scratch m"
   splash  | "splash m --letter 1"
   repaint | "repaint m --percent 30"
+  forge   | "forge m Veni"
 }
 
 test "vandalism changes just the tiles that it shows, and a seed repeats it" with scenarios {
@@ -222,7 +223,8 @@ test "vandalism leaves alone whatever isn't a sound mosaic file" with scenarios 
       expect contents("m") == bytes
     }
 
-    expect run_command("{act.name} x") == refused("\"x\": no such file or folder")
+    expect run_command(act.arguments.replace(" m", " x"))
+      == refused("\"x\": no such file or folder")
     expect read_file_bytes("x") is none
   })
 }
@@ -284,5 +286,37 @@ test "near the limit some letters are declined, and the rest are right" with sce
     found = result.stdout.lines()[0].char_list()
     expect result.exit_code == 1 and 1 <= found.count(letter => letter == '░') <= 9
     for i, letter in "Carpe diem".char_list() { expect found[i] == letter or found[i] == '░' }
+  })
+}
+
+test "a light forgery is corrected, and a heavy one fools the restorer" with scenarios {
+  (percent, expected) = each((35, "Carpe diem"), (65, "Carpe nox "))
+  with_mosaic(() => {
+    expect run_command("forge m 'Carpe nox' --percent {percent} --seed 1").exit_code == 0
+    expect run_command("read m --seed 1") == CommandResult {
+      stdout: "{expected}\n\nAnswered 10 of 10 letters. Seed 1.\n{report.caution}\n",
+    }
+  })
+}
+
+// The two mosaics share some tiles, so by chance many a line is within its limit of one of them.
+test "when half is forged, each letter is the true one, the forged one or a gap" with scenarios {
+  with_mosaic(() => {
+    expect run_command("forge m 'Carpe nox' --percent 50 --seed 1").exit_code == 0
+    result = run_command("read m --seed 1")
+    expect result.exit_code == 1
+    for i, letter in result.stdout.lines()[0].char_list() {
+      expect letter == '░' or Int(letter) == "Carpe diem"[i] or Int(letter) == "Carpe nox "[i]
+    }
+  })
+}
+
+test "a forgery has to fit the mosaic" with scenarios {
+  with_mosaic(() => {
+    before = contents("m")
+    expect run_command("forge m 'Carpe noctem'") == refused("the inscription has only 10 letters")
+    expect run_command("forge m 'Café'")
+      == refused("the text has a letter that this mosaic's alphabet lacks")
+    expect contents("m") == before
   })
 }

@@ -11,6 +11,7 @@ pub type Command =
   | scratch(file: cli.File, Scratch)            // drag a nail across the mosaic
   | splash(file: cli.File, Splash)              // throw paint at it
   | repaint(file: cli.File, Repaint)            // give random tiles random values
+  | forge(file: cli.File, text: Text, Forge)    // swap in tiles from a mosaic that says TEXT
   | ask(file: cli.File, letter: Position, Ask)  // recover one letter, counting from 1
   | read(file: cli.File, Read)                  // ask for every letter in turn
 
@@ -32,6 +33,11 @@ pub data Splash {
 
 pub data Repaint {
   percent: Percent = 20,  // how much of the mosaic
+  seed: Int?,             // repeat the random choices of an earlier run
+}
+
+pub data Forge {
+  percent: Percent = 65,  // how much of the mosaic
   seed: Int?,             // repeat the random choices of an earlier run
 }
 

@@ -59,6 +59,12 @@ pub fn repaint(edit tiles: [u8], edit rng: random.Rng, percent: Percent) {
   }
 }
 
+// Replaces this share of the tiles, chosen at random, with those of another mosaic. Unlike other
+// damage, these agree with each other, so enough of them will win a vote.
+pub fn forge(edit tiles: [u8], edit rng: random.Rng, percent: Percent, forgery: [u8]) {
+  for index in choose_tiles(edit rng, percent) { tiles[index] = forgery[index] }
+}
+
 fn choose_tiles(edit rng: random.Rng, percent: Percent) -> List<Int> {
   rng.sample(List.filled_by(tile_count, index => index), tile_count * percent / 100)
 }
