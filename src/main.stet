@@ -3,6 +3,8 @@ import cli
 import io
 import random
 import system
+import terminal
+import unix { Terminal }
 import ./alphabet
 import ./field { Element, order }
 import ./header { Flaw, Header }
@@ -40,6 +42,7 @@ fn main() -> u8 {
 fn run(command: Command) -> u8 {
   match command {
     :build(file, text, settings) => build(file.path(), text, settings)
+    :show(file) => show(file.path())
     :scratch(file, settings) => scratch(file.path(), settings)
     :splash(file, settings) => splash(file.path(), settings)
     :repaint(file, settings) => repaint(file.path(), settings)
@@ -63,6 +66,25 @@ fn build(path: Path, text: Text?, settings: options.Build) {
   storage.create(path, new_header, reed_muller.encode(values, degree))
   Console.print("Hid {letters.size.with_noun("letter")} in {tile_count.with_commas()} tiles.")
   Console.print(report.limit_sentence(degree))
+}
+
+fn show(path: Path) {
+  mosaic = storage.open(path)
+  tiles = mosaic.all_tiles()
+  if terminal.palette(:output) is :ansi256 | :true_color {
+    is_wide = Terminal.size(:output) is :ok(columns, _) and columns >= order
+    Console.print(picture.coloured(tiles, if is_wide { 1 } else { 2 }))
+    if not is_wide {
+      Console.print("This is every second tile. Widen the window to {order} columns to see all.")
+    }
+  } else {
+    Console.print(picture.plain(tiles))
+    Console.print("Dots are tiles the colour of chalk or paint. A few are so by chance.")
+  }
+
+  letters = mosaic.header.letter_count.with_noun("letter")
+  Console.print("{order} by {order} tiles hide {letters}.")
+  Console.print(report.limit_sentence(mosaic.header.degree))
 }
 
 fn scratch(path: Path, settings: options.Scratch) {

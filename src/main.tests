@@ -320,3 +320,16 @@ test "a forgery has to fit the mosaic" with scenarios {
     expect contents("m") == before
   })
 }
+
+test "a picture shows the damage, and has colours only on a terminal" with scenarios {
+  with_mosaic(() => {
+    scratched = dotted_tiles(run_command("scratch m --seed 1").stdout)
+    piped = run_command("show m").stdout
+    expect dotted_tiles(piped).has_all(scratched)
+      and dotted_tiles(piped).size < scratched.size + 1500
+    expect not piped.contains("\u{1b}") and piped.contains("157 by 157 tiles hide 10 letters.")
+
+    shown = run_command("TERM=xterm-256color show m", has_terminal: true).stdout
+    expect shown.count("▀") == 79 * 40 and shown.contains("every second tile")
+  })
+}

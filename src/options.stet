@@ -8,6 +8,7 @@ import ./vandal { Percent, Radius }
 // Hides an inscription in a mosaic, lets you deface it, and recovers its letters.
 pub type Command =
   | build(file: cli.File, text: Text?, Build)   // hide TEXT, or standard input, in a new mosaic
+  | show(file: cli.File)                        // draw the mosaic
   | scratch(file: cli.File, Scratch)            // drag a nail across the mosaic
   | splash(file: cli.File, Splash)              // throw paint at it
   | repaint(file: cli.File, Repaint)            // give random tiles random values
