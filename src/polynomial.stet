@@ -1,4 +1,6 @@
 // Polynomials in one variable over the field. Each is a list of coefficients, constant term first.
+part proofs/polynomial
+
 import ./field { Element, order }
 
 // The field's order, rounded up to a whole number of vectors.
@@ -6,15 +8,51 @@ const lane_count = 160
 
 // The polynomial's value at x, before it's reduced to an element of the field.
 pub spec fn exact_value(coefficients: [Int], x: Int) -> Int {
+  claim if x >= 0 and coefficients.all(each => each >= 0) { result >= 0 }
+
   if coefficients.is_empty() { 0 } else { coefficients[0] + x * exact_value(coefficients[1..], x) }
+}
+
+// Two polynomials that agree at as many points as they have coefficients agree everywhere.
+pub proof fn agreement_is_total(a: [Element], b: [Element], x: Element) {
+  require a.size == b.size
+  require range_list(1, order).count(t => exact_value(a, t) % order == exact_value(b, t) % order)
+    >= a.size
+
+  claim exact_value(a, x) % order == exact_value(b, x) % order
+
+  prove every t in 0..order {
+    is_root(difference(a, b), t) == (exact_value(a, t) % order == exact_value(b, t) % order)
+  } by {
+    difference_value(a, b, t)
+  }
+
+  count_same(
+    range_list(1, order),
+    t => is_root(difference(a, b), t),
+    t => exact_value(a, t) % order == exact_value(b, t) % order,
+  )
+  too_many_roots(difference(a, b), order, x)
 }
 
 // Returns the polynomial's value at each element of the field. This is Horner's rule, with a
 // 16-bit lane for each element.
 pub simd fn values(coefficients: [Element]) -> [Element; order] {
+  claim every x in 0..order { result[x] == exact_value(coefficients, x) % order }
+
   var lanes = [u16(0); lane_count]
-  for coefficient in reverse coefficients {
-    for x in 0..lane_count { lanes[x] = (lanes[x] * u16(x) + u16(coefficient)) % order }
+  for at, coefficient in reverse coefficients {
+    invariant every x in 0..lane_count { lanes[x] == exact_value(coefficients[at..], x) % order }
+
+    for x in 0..lane_count {
+      invariant every done in 0..x { lanes[done] == exact_value(coefficients[at..], done) % order }
+      invariant every left in x..lane_count {
+        lanes[left] == exact_value(coefficients[at + 1..], left) % order
+      }
+
+      proof horner_step(coefficients[at..], x)
+      lanes[x] = (lanes[x] * u16(x) + u16(coefficient)) % order
+    }
   }
 
   var found: [Element; order] = [0; order]

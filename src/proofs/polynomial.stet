@@ -1,0 +1,81 @@
+// Why a polynomial can't have as many roots as coefficients, unless it's zero everywhere.
+part of polynomial
+
+// Horner's rule may reduce each partial result.
+proof fn horner_step(coefficients: [Element], x: Int) {
+  require coefficients.size > 0, x >= 0
+
+  claim exact_value(coefficients, x) % order
+    == (exact_value(coefficients[1..], x) % order * x + coefficients[0]) % order
+}
+
+spec fn is_root(coefficients: [Int], x: Int) -> Bool { exact_value(coefficients, x) % order == 0 }
+
+spec fn difference(a: [Int], b: [Int]) -> [Int] {
+  claim result.size == min(a.size, b.size)
+
+  if a.is_empty() or b.is_empty() { [] } else { [a[0] - b[0]] + difference(a[1..], b[1..]) }
+}
+
+proof fn difference_value(a: [Int], b: [Int], x: Int) {
+  require a.size == b.size
+
+  claim exact_value(difference(a, b), x) == exact_value(a, x) - exact_value(b, x)
+
+  if a.size > 0 {
+    difference_value(a[1..], b[1..], x)
+    prove difference(a, b)[1..] == difference(a[1..], b[1..])
+  }
+}
+
+// The polynomial divided by x - r, without the remainder.
+spec fn quotient(coefficients: [Int], r: Int) -> [Int] {
+  claim result.size == max(coefficients.size - 1, 0)
+
+  if coefficients.size <= 1 { return [] }
+  [exact_value(coefficients[1..], r)] + quotient(coefficients[1..], r)
+}
+
+proof fn remainder_theorem(coefficients: [Int], r: Int, x: Int) {
+  claim exact_value(coefficients, x) - exact_value(coefficients, r)
+    == (x - r) * exact_value(quotient(coefficients, r), x)
+
+  if coefficients.size > 1 {
+    remainder_theorem(coefficients[1..], r, x)
+    prove quotient(coefficients, r)[1..] == quotient(coefficients[1..], r)
+  }
+}
+
+// This is where it matters that the order is prime.
+proof fn no_zero_divisors(a: Int, b: Int) {
+  require 0 < a < order
+
+  claim (a * b % order == 0) == (b % order == 0) by { cases a }
+}
+
+// Each root is divided out in turn, until no coefficients are left.
+proof fn too_many_roots(coefficients: [Int], end: Int, x: Int) {
+  require 1 <= end <= order
+  require range_list(1, end).count(t => is_root(coefficients, t)) >= coefficients.size
+
+  claim is_root(coefficients, x)
+  decreases end
+
+  if coefficients.size > 0 {
+    r = end - 1
+    prove range_list(1, end) == range_list(1, r) + [r]
+    if is_root(coefficients, r) {
+      rest = quotient(coefficients, r)
+      prove every t in 1..r { is_root(coefficients, t) == is_root(rest, t) } by {
+        remainder_theorem(coefficients, r, t)
+        no_zero_divisors(r - t, exact_value(rest, t))
+      }
+
+      count_same(range_list(1, r), t => is_root(coefficients, t), t => is_root(rest, t))
+      too_many_roots(rest, r, x)
+      remainder_theorem(coefficients, r, x)
+    } else {
+      too_many_roots(coefficients, r, x)
+    }
+  }
+}
