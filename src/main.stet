@@ -141,6 +141,10 @@ fn vandalise<E>(
 }
 
 fn ask(path: Path, position: options.Position, settings: options.Ask) -> u8 {
+  // It reads the header, and then only the tiles that one survey asks for.
+  claim restorer.survey.calls.size <= 1
+  claim never uses files except [storage.open, storage.Reader.tile]
+
   mosaic = storage.open(path)
   point = locate(mosaic.header, position)
   seed = choose_seed(settings.seed)

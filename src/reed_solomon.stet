@@ -6,7 +6,7 @@
 // from the errors alone. With e errors, they follow a linear recurrence of length e, which
 // Berlekamp and Massey's algorithm finds. Running that on gives the errors' low coefficients too.
 import ./field { Element, order, unit_count }
-import ./polynomial
+import ./polynomial { exact_value }
 import ./reed_muller { Degree }
 
 pub const word_size = unit_count
@@ -22,9 +22,33 @@ pub data Correction {
 // Returns how many wrong values a word can have, and still be corrected.
 pub fn correction_limit(degree: Degree) -> Size { (word_size - degree - 1) / 2 }
 
+// Whether the word is this polynomial's, apart from fewer errors than half the code's distance.
+pub spec fn is_within_limit(word: Word, coefficients: [Element], degree: Degree) -> Bool {
+  errors = range_list(1, order).count(t => word[t - 1] != exact_value(coefficients, t) % order)
+  coefficients.size == degree + 1 and 2 * errors < word_size - degree
+}
+
+// A word is within the limit of only one polynomial, since two would have to agree too often.
+pub proof fn nearest_is_unique(word: Word, a: [Element], b: [Element], degree: Degree) {
+  require is_within_limit(word, a, degree), is_within_limit(word, b, degree)
+
+  claim a[0] == b[0]
+
+  prove range_list(1, order).count(t => exact_value(a, t) % order == exact_value(b, t) % order)
+      + range_list(1, order).count(t => word[t - 1] != exact_value(a, t) % order)
+      + range_list(1, order).count(t => word[t - 1] != exact_value(b, t) % order)
+    >= word_size
+
+  polynomial.agreement_is_total(a, b, 0)
+}
+
 // Returns the polynomial of at most this degree that's within the correction limit of the word, or
 // none if there isn't one.
 pub fn correct(word: Word, degree: Degree) -> Correction? {
+  claim if result is some(found) {
+    is_within_limit(word, found.coefficients, degree) and found.values[0] == found.coefficients[0]
+  }
+
   coefficients = propose(word, degree)
   correction = Correction { values: polynomial.values(coefficients), coefficients }
   if correction.error_count(word) > correction_limit(degree) { return none }
@@ -38,8 +62,15 @@ pub fn Correction.changes(self, word: Word, index: Size) -> Bool {
 }
 
 pub fn Correction.error_count(self, word: Word) -> Size {
+  claim result == range_list(1, order).count(t => word[t - 1] != @values[t])
+
   var count = 0
-  for index in 0..word_size { count += Int(@changes(word, index)) }
+  for index in 0..word_size {
+    invariant count == range_list(1, index + 1).count(t => word[t - 1] != @values[t])
+
+    count += Int(@changes(word, index))
+  }
+
   count
 }
 
