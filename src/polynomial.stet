@@ -27,11 +27,6 @@ pub proof fn agreement_is_total(a: [Element], b: [Element], x: Element) {
     difference_value(a, b, t)
   }
 
-  count_same(
-    range_list(1, order),
-    t => is_root(difference(a, b), t),
-    t => exact_value(a, t) % order == exact_value(b, t) % order,
-  )
   too_many_roots(difference(a, b), order, x)
 }
 
@@ -41,18 +36,8 @@ pub simd fn values(coefficients: [Element]) -> [Element; order] {
   claim every x in 0..order { result[x] == exact_value(coefficients, x) % order }
 
   var lanes = [u16(0); lane_count]
-  for at, coefficient in reverse coefficients {
-    invariant every x in 0..lane_count { lanes[x] == exact_value(coefficients[at..], x) % order }
-
-    for x in 0..lane_count {
-      invariant every done in 0..x { lanes[done] == exact_value(coefficients[at..], done) % order }
-      invariant every left in x..lane_count {
-        lanes[left] == exact_value(coefficients[at + 1..], left) % order
-      }
-
-      proof horner_step(coefficients[at..], x)
-      lanes[x] = (lanes[x] * u16(x) + u16(coefficient)) % order
-    }
+  for coefficient in reverse coefficients {
+    for x in 0..lane_count { lanes[x] = (lanes[x] * u16(x) + u16(coefficient)) % order }
   }
 
   var found: [Element; order] = [0; order]

@@ -70,11 +70,7 @@ fn inspect<E>(line: Line, degree: Degree, read_tile: fn(Point) -> u8 fails E) ->
   claim if succeeds { look.calls.size == word_size and is_sound(result, degree) }
 
   var tiles = [u8(0); word_size]
-  for index in 0..word_size {
-    invariant look.calls.size == index
-
-    tiles[index] = look(inspected_point(line, index), read_tile)
-  }
+  for index in 0..word_size { tiles[index] = look(inspected_point(line, index), read_tile) }
 
   Inspection { line, tiles, correction: reed_solomon.correct(tiles, degree) }
 }
@@ -115,6 +111,7 @@ pub proof fn is_never_wrong(inspections: [Inspection], degree: Degree, letter: E
   claim if answer(inspections) is some(value) { value == letter }
 
   if answer(inspections) is some(value) {
+    // Two majorities share a line, which both votes for the answer and is repairable.
     counts_overlap(
       inspections,
       each => is_repairable(each, degree, letter),

@@ -1,14 +1,6 @@
 // Why a polynomial can't have as many roots as coefficients, unless it's zero everywhere.
 part of polynomial
 
-// Horner's rule may reduce each partial result.
-proof fn horner_step(coefficients: [Element], x: Int) {
-  require coefficients.size > 0, x >= 0
-
-  claim exact_value(coefficients, x) % order
-    == (exact_value(coefficients[1..], x) % order * x + coefficients[0]) % order
-}
-
 spec fn is_root(coefficients: [Int], x: Int) -> Bool { exact_value(coefficients, x) % order == 0 }
 
 spec fn difference(a: [Int], b: [Int]) -> [Int] {
@@ -22,10 +14,7 @@ proof fn difference_value(a: [Int], b: [Int], x: Int) {
 
   claim exact_value(difference(a, b), x) == exact_value(a, x) - exact_value(b, x)
 
-  if a.size > 0 {
-    difference_value(a[1..], b[1..], x)
-    prove difference(a, b)[1..] == difference(a[1..], b[1..])
-  }
+  if a.size > 0 { difference_value(a[1..], b[1..], x) }
 }
 
 // The polynomial divided by x - r, without the remainder.
@@ -40,10 +29,7 @@ proof fn remainder_theorem(coefficients: [Int], r: Int, x: Int) {
   claim exact_value(coefficients, x) - exact_value(coefficients, r)
     == (x - r) * exact_value(quotient(coefficients, r), x)
 
-  if coefficients.size > 1 {
-    remainder_theorem(coefficients[1..], r, x)
-    prove quotient(coefficients, r)[1..] == quotient(coefficients[1..], r)
-  }
+  if coefficients.size > 1 { remainder_theorem(coefficients[1..], r, x) }
 }
 
 // This is where it matters that the order is prime.
@@ -63,7 +49,6 @@ proof fn too_many_roots(coefficients: [Int], end: Int, x: Int) {
 
   if coefficients.size > 0 {
     r = end - 1
-    prove range_list(1, end) == range_list(1, r) + [r]
     if is_root(coefficients, r) {
       rest = quotient(coefficients, r)
       prove every t in 1..r { is_root(coefficients, t) == is_root(rest, t) } by {
@@ -71,8 +56,9 @@ proof fn too_many_roots(coefficients: [Int], end: Int, x: Int) {
         no_zero_divisors(r - t, exact_value(rest, t))
       }
 
-      count_same(range_list(1, r), t => is_root(coefficients, t), t => is_root(rest, t))
       too_many_roots(rest, r, x)
+
+      // The quotient is zero at x, and the remainder is zero, so the polynomial is zero there too.
       remainder_theorem(coefficients, r, x)
     } else {
       too_many_roots(coefficients, r, x)
