@@ -14,3 +14,17 @@
 4. A query reads only a small fraction of the tiles, and shows just the ones that it read.
 5. Every report says that heavy or cunning damage can fool the restorer.
 6. Vandalism harms only the tiles of a mosaic, and no command spoils a file that isn't one.
+
+## Other rules
+- `build` replaces an older mosaic or an empty file without asking, and refuses any other file.
+- Text has to be UTF-8, and not empty. Standard input loses one final line ending.
+- Without `--degree`, the degree is 12, or the lowest above it that holds the text.
+- The header isn't part of the mosaic. If it's damaged, or the file's size has changed, the file is
+  refused and not restored.
+- The mosaic isn't a cipher: each letter is the tile at its point, and the header gives the text's
+  length, and lists its letters from U+009D up.
+- A tile whose byte is 157 or more is simply a wrong tile. `show` draws it in black.
+- A forgery can't be longer than the inscription, and spaces pad a shorter one. It can only use the
+  mosaic's alphabet, which is ASCII and the inscription's own letters. An inscription with over 29
+  different letters beyond ASCII crowds out some ASCII that it doesn't use, from the top down.
+- A control character is printed by its number, as U+001B, though `read` keeps tabs and line feeds.
