@@ -333,3 +333,112 @@ test "a picture shows the damage, and has colours only on a terminal" with scena
     expect shown.count("▀") == 79 * 40 and shown.contains("every second tile")
   })
 }
+
+// A plain model of the restorer at degree 12. It has the clean file too, so it just counts damage.
+// It takes a line that's over its limit to have no vote, which is so after random damage.
+data Witness { clean: List<u8>, damaged: List<u8> }
+
+fn repaint_to_the_limit() -> Witness {
+  clean = contents("m")
+  expect run_command("repaint m --percent 45 --seed 3").exit_code == 0
+  Witness { clean, damaged: contents("m") }
+}
+
+fn draw_slopes(edit rng: random.Rng, count: Size) -> List<Int> {
+  rng.sample(List.filled_by(158, slope => slope), count)
+}
+
+// The letters of "Carpe diem" are all on the middle row.
+fn Witness.damage(self, letter_index: Size, slope: Int) -> Size {
+  (right, down) = if slope == 157 { (0, 1) } else { (1, slope) }
+  x = 78 + 97 * letter_index
+  List
+    .filled_by(156, i => 643 + (78 + (i + 1) * down) % 157 * 157 + (x + (i + 1) * right) % 157)
+    .count(at => @damaged[at] != @clean[at])
+}
+
+test "a query reports each line's direction, damage and vote" with scenarios {
+  with_mosaic(() => {
+    witness = repaint_to_the_limit()
+    var seen = Set<Int>()
+    for seed in 1..=20 {
+      (index, count) = (seed % 10, 15 - seed / 2)
+      letter = Char("Carpe diem"[index])
+      var rng = random.new(seed), findings = "", votes = 0
+      for i, slope in draw_slopes(edit rng, count) {
+        seen.add(slope)
+        findings.add("Line {i + 1}, {if slope == 157 { "vertical" } else { "slope {slope}" }}: ")
+        damage = witness.damage(index, slope)
+        if damage <= 71 {
+          findings.add("corrected {damage} tiles, and votes for '{letter}'\n")
+          votes += 1
+        } else {
+          findings.add("too damaged to correct, so it has no vote\n")
+        }
+      }
+
+      (exit_code, outcome) = if 2 * votes > count {
+        (0, "Answer: '{letter}', by {votes} of {count} lines.")
+      } else {
+        (1, "No answer: no letter has a majority of the {count} lines.")
+      }
+
+      result = run_command("ask m {index + 1} --lines {count} --seed {seed} --detail brief")
+      lines = result.stdout.lines()
+      expect result.exit_code == exit_code
+      expect lines[0]
+        == "Letter {index + 1} of 10 is at ({(78 + 97 * index) % 157}, 78). Seed {seed}."
+      expect lines[1].starts_with("Inspected {(156 * count).with_commas()} of 24,649 tiles")
+      expect lines[2] == "At degree 12, a line can correct 71 of its 156 tiles."
+      expect lines[3..].join("\n") == "{findings}\n{outcome}\n{report.caution}"
+    }
+
+    expect seen.has(0) and seen.has(157)
+  })
+}
+
+test "reading draws as many lines for each letter as it's asked to" with scenarios {
+  with_mosaic(() => {
+    witness = repaint_to_the_limit()
+    var readings = Set<Text>()
+    for count in 1..=15 {
+      var rng = random.new(4), expected = ""
+      for index, letter in "Carpe diem".char_list() {
+        votes = draw_slopes(edit rng, count).count(slope => witness.damage(index, slope) <= 71)
+        expected.push_char(if 2 * votes > count { letter } else { '░' })
+      }
+
+      result = run_command("read m --lines {count} --seed 4")
+      expect result.stdout.lines()[0] == expected
+      expect result.exit_code == Int(expected.contains("░"))
+      if count == 7 { expect run_command("read m --seed 4") == result }
+      readings.add(expected)
+    }
+
+    // So no count could pass for another.
+    expect readings.size == 15
+  })
+}
+
+test "the seed that a query or a reading prints repeats it" with scenarios {
+  command = each("ask m 2", "read m")
+  with_mosaic(() => {
+    _ = repaint_to_the_limit()
+    seeds = List.filled_by(2, _ => {
+      result = run_command(command)
+      rest = result.stdout.cut_text("Seed ").1 else panic("there's no seed")
+      seed = Text(rest.cut('.').0)
+      expect run_command("{command} --seed {seed}") == result
+      seed
+    })
+
+    expect seeds[0] != seeds[1]
+  })
+}
+
+test "the caution's wording" {
+  expect report.caution.lines() == [
+    "Caution: an answer is right if most lines are within their correction limit,",
+    "which the restorer can't check. Heavy or cunning damage can fool it.",
+  ]
+}
