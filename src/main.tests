@@ -442,3 +442,59 @@ test "the caution's wording" {
     "which the restorer can't check. Heavy or cunning damage can fool it.",
   ]
 }
+
+// Expects a command to leave the file as `act` does, with the random numbers of seed 1.
+fn expect_act(command: Str, act: fn(edit [u8], edit random.Rng)) {
+  var expected = contents("m"), rng = random.new(1)
+  act(edit expected[header.size..], edit rng)
+  expect run_command("{command} --seed 1").exit_code == 0
+  expect contents("m") == expected
+}
+
+test "there are as many scratches as were asked for" with scenarios {
+  (flags, count) = each(("", 12), ("--count 1", 1), ("--count 2", 2), ("--count 40", 40))
+  with_mosaic(() => expect_act("scratch m {flags}", (edit tiles, edit rng) => {
+    for _ in 0..count { vandal.scratch(edit tiles, edit rng) }
+  }))
+}
+
+test "splashes have the number and size that were asked for" with scenarios {
+  (flags, count, radius) =
+    each(("", 3, 14), ("--count 1", 1, 14), ("--radius 2", 3, 2), ("--count 5 --radius 30", 5, 30))
+  with_mosaic(() => expect_act("splash m {flags}", (edit tiles, edit rng) => {
+    for _ in 0..count {
+      centre = vandal.random_point(edit rng)
+      vandal.splash(edit tiles, edit rng, centre, radius)
+    }
+  }))
+}
+
+test "only the first splash is aimed at a letter" with scenarios {
+  with_mosaic(() => {
+    expect_act("splash m --letter 2 --count 2 --radius 5", (edit tiles, edit rng) => {
+      vandal.splash(edit tiles, edit rng, Point { x: 18, y: 78 }, 5)
+      centre = vandal.random_point(edit rng)
+      vandal.splash(edit tiles, edit rng, centre, 5)
+    })
+
+    before = contents("m")
+    expect run_command("splash m --letter 11") == refused("the inscription has only 10 letters")
+    expect contents("m") == before
+  })
+}
+
+test "repainting and forging take the share that was asked for" with scenarios {
+  (flags, repainted, forged) = each(("", 20, 65), ("--percent 0", 0, 0), ("--percent 7", 7, 7))
+  with_mosaic(() => {
+    expect run_command("build f 'Carpe noct' --degree 5").exit_code == 0
+    expect run_command("build m 'Carpe diem' --degree 5").exit_code == 0
+    forgery = contents("f")
+    expect_act("repaint m {flags}", (edit tiles, edit rng) => {
+      vandal.repaint(edit tiles, edit rng, repainted)
+    })
+
+    expect_act("forge m 'Carpe noct' {flags}", (edit tiles, edit rng) => {
+      vandal.forge(edit tiles, edit rng, forged, forgery[header.size..])
+    })
+  })
+}

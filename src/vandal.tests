@@ -29,3 +29,22 @@ test "repainting changes exactly its share of the tiles" (percent: Percent, valu
   expect tiles.count(tile => tile != value) == 24_649 * percent / 100
   expect tiles.all(tile => tile == value or tile < order)
 }
+
+test "forging copies exactly its share of the tiles, each to its own place" (
+  percent: Percent,
+  seed: u32,
+) {
+  var tiles = bare_tiles(), rng = random.new(seed)
+  forgery = List.filled_by(tile_count, index => u8(1 + index % 251))
+  forge(edit tiles, edit rng, percent, forgery)
+  expect tiles.count(tile => tile != 0) == 24_649 * percent / 100
+  for index, tile in tiles { expect tile == 0 or tile == forgery[index] }
+}
+
+test "a random point can be in any row and any column" {
+  var rng = random.new(1)
+  points = List.filled_by(3000, _ => random_point(edit rng))
+  expect Set.of(points.map(point => point.x)).size == 157
+  expect Set.of(points.map(point => point.y)).size == 157
+  expect Set.of(points).size > 2500
+}
