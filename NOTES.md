@@ -16,7 +16,9 @@
 6. Vandalism harms only the tiles of a mosaic, and no command spoils a file that isn't one.
 
 ## Other rules
-- `build` replaces an older mosaic or an empty file without asking, and refuses any other file.
+- `build` replaces an older mosaic or an empty file without asking, and refuses any other file. A
+  mosaic that's damaged or cut short counts, if its first 8 bytes are intact. One that has been
+  added to doesn't.
 - Text has to be UTF-8, and not empty. Standard input loses one final line ending.
 - Without `--degree`, the degree is 12, or the lowest above it that holds the text.
 - The header isn't part of the mosaic. If it's damaged, or the file's size has changed, the file is

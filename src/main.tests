@@ -104,6 +104,56 @@ test "a file that isn't a mosaic is neither read nor replaced" with scenarios {
   })
 }
 
+test "a build replaces an empty file, and a mosaic that's damaged or cut short" with scenarios {
+  is_wrecked = each(false, true)
+  with_mosaic(() => {
+    built = run_command("build fresh Veni")
+    whole = contents("m")
+    for size in [0, 8, 9, 642, 643, 1000, whole.size - 1, whole.size] {
+      var bytes = copy whole[..size]
+      if is_wrecked and size > 8 { bytes[8..].fill(255) }
+      write_file("m", bytes)
+      expect run_command("build m Veni") == built and contents("m") == contents("fresh")
+    }
+  })
+}
+
+test "a build keeps a file that's only nearly a mosaic" with scenarios {
+  with_mosaic(() => {
+    whole = contents("m")
+    for (bytes, message) in [
+      (copy whole[..7], "the file isn't a mosaic"),
+      (copy whole[1..], "the file isn't a mosaic"),
+      (whole.replace("MOSAIC1", "MOSAIC2"), "the file isn't a mosaic"),
+      (copy "\n".bytes, "the file isn't a mosaic"),
+      (whole + [0], "the file is too large to be a mosaic"),
+    ] {
+      write_file("m", bytes)
+      expect run_command("build m Veni") == refused(message) and contents("m") == bytes
+    }
+  })
+}
+
+test "a file with a damaged header, or of another size, isn't read" with scenarios {
+  command = each("ask m 1", "read m", "show m")
+  with_mosaic(() => {
+    whole = contents("m")
+    var bad_header = copy whole
+    bad_header[8] = 13
+    wrong_size = "the file has been cut short or added to, so its tiles can't be found"
+    for (bytes, message) in [
+      (List<u8>(), "the file isn't a mosaic"),
+      (copy whole[..100], wrong_size),
+      (copy whole[..whole.size - 1], wrong_size),
+      (whole + [0], wrong_size),
+      (bad_header, "the file has a damaged header, and only damaged tiles can be restored"),
+    ] {
+      write_file("m", bytes)
+      expect run_command(command) == refused(message) and contents("m") == bytes
+    }
+  })
+}
+
 test "whatever fails during a build, the mosaic is the old one or the new one" with scenarios {
   with_mosaic(() => check_all_or_nothing("build m Veni"))
 }
