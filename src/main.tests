@@ -548,3 +548,14 @@ test "repainting and forging take the share that was asked for" with scenarios {
     })
   })
 }
+
+test "a picture has every tile only if the window is wide enough" with scenarios {
+  (columns, cells) = each((156, 79 * 40), (157, 157 * 79))
+  with_mosaic(() => {
+    command = scenarios.start_command("TERM=xterm-256color show m", has_terminal: true)
+    command.resize(columns, 24)
+    expect command.wait_for_exit(1s) == 0
+    expect command.stdout().count("▀") == cells
+    expect command.stdout().contains("every second tile") == (columns < 157)
+  })
+}
