@@ -2,6 +2,7 @@
 //
 // 157 is the largest prime for which a mosaic, drawn with a Braille dot for each tile, fits in a
 // terminal of 80 columns.
+part proofs/field
 
 pub const order = 157
 
@@ -16,6 +17,9 @@ const generator = 5
 const generator_powers = list_generator_powers()
 const inverses = list_inverses()
 
+// Whether two integers stand for the same element.
+pub spec fn congruent(a: Int, b: Int) -> Bool { (a - b) % order == 0 }
+
 pub fn add(a: Element, b: Element) -> Element { (a + b) % order }
 pub fn subtract(a: Element, b: Element) -> Element { (a + order - b) % order }
 pub fn multiply(a: Element, b: Element) -> Element { a * b % order }
@@ -23,11 +27,25 @@ pub fn multiply(a: Element, b: Element) -> Element { a * b % order }
 pub fn divide(a: Element, b: Element) -> Element {
   require b != 0
 
+  claim congruent(result * b, a)
+
+  proof undoes_multiplying(a, b)
   multiply(a, inverses[b])
 }
 
 // The exponent may be negative.
 pub fn generator_power(exponent: Int) -> Element {
+  claim result == unit(exponent)
+
+  generator_powers[exponent.floor_mod(unit_count)]
+}
+
+// The same for proofs, whose exponents have no limit.
+pub spec fn unit(exponent: Int) -> Int {
+  opaque
+
+  claim 0 < result < order
+
   generator_powers[exponent.floor_mod(unit_count)]
 }
 

@@ -32,13 +32,6 @@ proof fn remainder_theorem(coefficients: [Int], r: Int, x: Int) {
   if coefficients.size > 1 { remainder_theorem(coefficients[1..], r, x) }
 }
 
-// This is where it matters that the order is prime.
-proof fn no_zero_divisors(a: Int, b: Int) {
-  require 0 < a < order
-
-  claim (a * b % order == 0) == (b % order == 0) by { cases a }
-}
-
 // Each root is divided out in turn, until no coefficients are left.
 proof fn too_many_roots(coefficients: [Int], end: Int, x: Int) {
   require 1 <= end <= order
@@ -53,7 +46,7 @@ proof fn too_many_roots(coefficients: [Int], end: Int, x: Int) {
       rest = quotient(coefficients, r)
       prove every t in 1..r { is_root(coefficients, t) == is_root(rest, t) } by {
         remainder_theorem(coefficients, r, t)
-        no_zero_divisors(r - t, exact_value(rest, t))
+        field.no_zero_divisors(r - t, exact_value(rest, t))
       }
 
       too_many_roots(rest, r, x)
