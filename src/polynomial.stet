@@ -6,6 +6,11 @@ import ./field { Element, order }
 // The field's order, rounded up to a whole number of vectors.
 const lane_count = 160
 
+// A list's item, or zero beyond its ends.
+pub spec fn item(items: [Int], at: Int) -> Int {
+  if 0 <= at < items.size { items[at] } else { 0 }
+}
+
 // The polynomial's value at x, before it's reduced to an element of the field.
 pub spec fn exact_value(coefficients: [Int], x: Int) -> Int {
   claim if x >= 0 and coefficients.all(each => each >= 0) { result >= 0 }

@@ -5,8 +5,10 @@
 // which is the true polynomial plus one that goes through the errors. So its high coefficients come
 // from the errors alone. With e errors, they follow a linear recurrence of length e, which
 // Berlekamp and Massey's algorithm finds. Running that on gives the errors' low coefficients too.
-import ./field { Element, order, unit_count }
-import ./polynomial { exact_value }
+part proofs/transform
+
+import ./field { Element, congruent, order, unit, unit_count }
+import ./polynomial { exact_value, item }
 import ./reed_muller { Degree }
 
 pub const word_size = unit_count
@@ -94,8 +96,17 @@ fn propose(word: Word, degree: Degree) -> List<Element> {
 // Returns the coefficients of the polynomial that goes through the whole word. This is an inverse
 // Fourier transform, in which dividing by 156 is negating.
 fn interpolate(word: Word) -> List<Element> {
+  claim is_interpolation(result, word)
+
   by_exponent = List.filled_by(word_size, i => Element(word[field.generator_power(i) - 1] % order))
   sums = polynomial.values(by_exponent)
+  prove every power in 0..word_size {
+    congruent(sums[unit(-power)], transform(in_exponent_order(word), power))
+  } by {
+    transform_is_value(by_exponent, power, 0)
+    prove by_exponent == in_exponent_order(word)
+  }
+
   List.filled_by(word_size, power => field.subtract(0, sums[field.generator_power(-power)]))
 }
 
