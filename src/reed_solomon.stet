@@ -5,7 +5,7 @@
 // which is the true polynomial plus one that goes through the errors. So its high coefficients come
 // from the errors alone. With e errors, they follow a linear recurrence of length e, which
 // Berlekamp and Massey's algorithm finds. Running that on gives the errors' low coefficients too.
-part proofs/transform
+part proofs/recurrence, proofs/transform
 
 import ./field { Element, congruent, order, unit, unit_count }
 import ./polynomial { exact_value, item }
@@ -115,27 +115,50 @@ fn interpolate(word: Word) -> List<Element> {
 fn next_term(recurrence: [Element], terms: [Element]) -> Element {
   require recurrence.size <= terms.size <= word_size
 
+  claim congruent(result, prediction(recurrence, terms, terms.size, recurrence.size))
+
   var sum = 0
-  for back, weight in recurrence { sum += weight * terms[terms.size - 1 - back] }
+  for back, weight in recurrence {
+    invariant sum == prediction(recurrence, terms, terms.size, back)
+
+    sum += weight * terms[terms.size - 1 - back]
+  }
+
   sum % order
 }
 
 // Berlekamp and Massey's algorithm. When the recurrence misses a term, it's mended with a multiple
 // of the one that was in use before it last grew, whose own miss cancels this one.
 fn shortest_recurrence(terms: [Element]) -> List<Element> {
+  require terms.size <= word_size
+
+  claim result.size <= terms.size and fits(result, terms, terms.size)
+  claim result.is_empty() or any other: List<Element> { is_misled(other, terms, result.size - 1) }
+
   var recurrence = List<Element>(), earlier = List<Element>()
   var earlier_miss: Element = 1, earlier_at = -1
   for at, term in terms {
+    invariant earlier_miss != 0 and -1 <= earlier_at < at
+    invariant recurrence.size + earlier.size == earlier_at + 1
+    invariant fits(recurrence, terms, at) and fits(earlier, terms, earlier_at)
+    invariant if recurrence.is_empty() {
+      earlier_at == -1
+    } else {
+      congruent(miss_at(earlier, terms, earlier_at), earlier_miss)
+    }
+
     miss = field.subtract(term, next_term(recurrence, terms[..at]))
+    proof later_terms_are_ignored(recurrence, terms[..at], terms, at, recurrence.size)
+    prove congruent(miss_at(recurrence, terms, at), miss)
     if miss == 0 { continue }
 
     scale = field.divide(miss, earlier_miss)
-    gap = at - earlier_at
-    var mended = copy recurrence
-    mended.grow_to(gap + earlier.size, 0)
-    mended[gap - 1] = field.add(mended[gap - 1], scale)
-    for i, weight in earlier {
-      mended[gap + i] = field.subtract(mended[gap + i], field.multiply(scale, weight))
+    mended = mend(recurrence, earlier, scale, at - earlier_at)
+    prove fits(mended, terms, at + 1) by {
+      if not recurrence.is_empty() {
+        field.congruent_multiples(miss_at(earlier, terms, earlier_at), earlier_miss, scale)
+        misses_cancel(mended, recurrence, earlier, scale, terms, earlier_at, at)
+      }
     }
 
     if mended.size > recurrence.size {
@@ -147,5 +170,31 @@ fn shortest_recurrence(terms: [Element]) -> List<Element> {
     recurrence = mended
   }
 
+  prove recurrence.is_empty() or is_misled(earlier, terms, recurrence.size - 1)
   recurrence
+}
+
+// Returns a recurrence that also predicts `scale` times what `earlier` missed by, `gap` terms ago.
+fn mend(recurrence: [Element], earlier: [Element], scale: Element, gap: Size) -> List<Element> {
+  require 1 <= gap <= word_size - earlier.size
+
+  claim result.size == max(recurrence.size, gap + earlier.size)
+  claim is_mended(result, recurrence, earlier, scale, gap)
+
+  var mended = copy recurrence
+  mended.grow_to(gap + earlier.size, 0)
+  mended[gap - 1] = field.add(mended[gap - 1], scale)
+  for i, weight in earlier {
+    invariant every j in 0..mended.size {
+      if j < gap + i {
+        congruent(mended[j], mended_weight(recurrence, earlier, scale, gap, j))
+      } else {
+        mended[j] == item(recurrence, j)
+      }
+    }
+
+    mended[gap + i] = field.subtract(mended[gap + i], field.multiply(scale, weight))
+  }
+
+  mended
 }
