@@ -5,7 +5,7 @@
 // which is the true polynomial plus one that goes through the errors. So its high coefficients come
 // from the errors alone. With e errors, they follow a linear recurrence of length e, which
 // Berlekamp and Massey's algorithm finds. Running that on gives the errors' low coefficients too.
-part proofs/recurrence, proofs/transform
+part proofs/decoder, proofs/recurrence, proofs/transform
 
 import ./field { Element, congruent, order, unit, unit_count }
 import ./polynomial { exact_value, item }
@@ -51,6 +51,21 @@ pub fn correct(word: Word, degree: Degree) -> Correction? {
     is_within_limit(word, found.coefficients, degree) and found.values[0] == found.coefficients[0]
   }
 
+  claim every original: List<Element> {
+    if is_within_limit(word, original, degree) {
+      result is some(found) and found.coefficients == original
+    }
+  }
+
+  claim if result is some(found) {
+    every t in 0..order {
+      found.values[t] == exact_value(found.coefficients, t) % order
+    }
+  }
+
+  claim never panics
+  claim terminates
+
   coefficients = propose(word, degree)
   correction = Correction { values: polynomial.values(coefficients), coefficients }
   if correction.error_count(word) > correction_limit(degree) { return none }
@@ -78,16 +93,42 @@ pub fn Correction.error_count(self, word: Word) -> Size {
 
 // Returns the true coefficients if the word is within its limit, and meaningless ones if it isn't.
 fn propose(word: Word, degree: Degree) -> List<Element> {
+  claim result.size == degree + 1
+  claim every original: List<Element> {
+    if is_within_limit(word, original, degree) { result == original }
+  }
+
   mixed = interpolate(word)
   var errors = copy mixed[degree + 1..]
   recurrence = shortest_recurrence(errors)
 
   // Since x^156 is x^0 at every point of the word, the low coefficients come after the high ones.
   var coefficients = List<Element>()
-  for power in 0..=degree {
+  spec high = mixed[degree + 1..]
+  for power in 0..degree + 1 {
+    invariant coefficients.size == power and errors.size == high.size + power
+    invariant errors[..high.size] == high and fits(recurrence, errors, errors.size)
+    invariant every i in 0..power { congruent(coefficients[i], mixed[i] - errors[high.size + i]) }
+
     error = next_term(recurrence, errors)
+    proof running_on_fits(recurrence, errors, error)
     errors.push(error)
     coefficients.push(field.subtract(mixed[power], error))
+  }
+
+  prove every original: List<Element> {
+    if is_within_limit(word, original, degree) { coefficients == original }
+  } by {
+    weights = error_weights(word, original)
+    errors_are_few(word, original)
+    high_coefficients_are_errors(word, mixed, original, high)
+    recurrence_is_short(weights, degree + 1, high, recurrence.size)
+    recurrence_stays_true(weights, degree + 1, recurrence, errors, high.size)
+    prove every i in 0..degree + 1 { coefficients[i] == original[i] } by {
+      errors_add_their_transform(word, mixed, original, i)
+      transform_repeats(weights, i)
+      prove congruent(errors[high.size + i], transform(weights, i + word_size))
+    }
   }
 
   coefficients

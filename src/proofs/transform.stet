@@ -129,7 +129,7 @@ proof fn transform_of_values(coefficients: [Int], n: Int) {
   }
 }
 
-pub proof fn errors_add_their_transform(word: Word, mixed: [Element], original: [Element], n: Int) {
+proof fn errors_add_their_transform(word: Word, mixed: [Element], original: [Element], n: Int) {
   require is_interpolation(mixed, word), original.size <= word_size, 0 <= n < word_size
 
   claim congruent(mixed[n], item(original, n) + transform(error_weights(word, original), n))
