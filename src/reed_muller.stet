@@ -3,11 +3,11 @@
 // A polynomial of total degree d is fixed by its values on the triangle u + v <= d. The letters
 // fill that triangle row by row, and blanks fill the rest. The coordinates u and v are x and y,
 // stretched and shifted to scatter the letters over the mosaic, which doesn't change the degree.
-part proofs/newton
+part proofs/degree, proofs/newton
 
 import ./field { Element, congruent, order }
-import ./plane { Point, tile_count }
-import ./polynomial { item }
+import ./plane { Line, Point, tile_count }
+import ./polynomial { exact_value, item }
 
 // Up to half of the field's order, a line can still lose about a quarter of its tiles.
 pub const max_degree = order / 2
@@ -51,6 +51,22 @@ pub spec fn has_letters(tiles: [u8], letters: [Element], degree: Degree) -> Bool
     and every index, letter in letters { tiles[letter_point(degree, index).index()] == letter }
 }
 
+// Whether the tile that's t steps along the line is this polynomial's value at t, for every t.
+pub spec fn runs_along(tiles: [u8], line: Line, coefficients: [Element]) -> Bool {
+  every t in 0..order {
+    item(tiles, line.point(t).index()) == exact_value(coefficients, t) % order
+  }
+}
+
+// Whether the tiles on every line are the values of a polynomial of at most this degree.
+pub spec fn has_degree(tiles: [u8], degree: Degree) -> Bool {
+  every line: Line {
+    any coefficients: List<Element> {
+      coefficients.size == degree + 1 and runs_along(tiles, line, coefficients)
+    }
+  }
+}
+
 // Returns every value, row by row, of the polynomial that has these letters at their points.
 //
 // This is Newton's method of differences, in each variable in turn, so it only adds and subtracts.
@@ -58,6 +74,7 @@ pub fn encode(letters: [Element], degree: Degree) -> List<u8> {
   require letters.size <= capacity(degree)
 
   claim has_letters(result, letters, degree)
+  claim has_degree(result, degree)
   claim never panics
   claim terminates
 
@@ -85,6 +102,7 @@ pub fn encode(letters: [Element], degree: Degree) -> List<u8> {
     prove is_laid(tiles, columns, point)
   }
 
+  proof lines_are_polynomials(tiles, columns, steps, degree)
   tiles
 }
 

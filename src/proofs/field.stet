@@ -92,3 +92,20 @@ pub proof fn sums_combine(
 
   if count > 0 { sums_combine(count - 1, whole, a, first, b, second) }
 }
+
+// What dividing by b multiplies by.
+pub spec fn reciprocal(b: Int) -> Int {
+  opaque
+
+  claim if 0 < b < order { congruent(result * b, 1) } by { inverses_are_right(b) }
+
+  if 0 < b < order { inverses[b] } else { 0 }
+}
+
+proof fn inverses_are_right(b: Int) {
+  claim if 0 < b < order { congruent(inverses[b] * b, 1) }
+
+  if 0 < b < order {
+    prove congruent(inverses[b] * b, 1) by { cases b }
+  }
+}
