@@ -36,6 +36,16 @@ pub fn Line.point(self, steps: Element) -> Point {
   Point { x: (@start.x + steps * right) % order, y: (@start.y + steps * down) % order }
 }
 
+// Different lines from one start share no other tile, and no line comes to a tile twice.
+pub proof fn lines_only_meet_at_start(a: Line, a_steps: Element, b: Line, b_steps: Element) {
+  require a.start == b.start, a_steps != 0
+
+  claim (a.point(a_steps).index() == b.point(b_steps).index())
+    == (a.slope == b.slope and a_steps == b_steps)
+
+  field.no_zero_divisors(a_steps, a.slope - b.slope)
+}
+
 test "the lines through a point cover each other point once" (start: Point) {
   var visits = List.filled(tile_count, 0)
   for slope in 0..slope_count {

@@ -2,10 +2,10 @@
 import ./field { Element, order }
 import ./header { Header }
 import ./picture
-import ./plane { Line, Point, tile_count }
+import ./plane { Line, tile_count }
 import ./reed_muller { Degree }
 import ./reed_solomon { correction_limit, word_size }
-import ./restorer { Inspection }
+import ./restorer { Inspection, inspected_points }
 
 // How a report shows the tiles that were inspected.
 pub type Detail = map | list | brief
@@ -80,10 +80,6 @@ fn printable(letter: Char) -> Text {
   } else {
     "{letter}"
   }
-}
-
-fn inspected_points(line: Line) -> List<Point> {
-  List.filled_by(word_size, index => restorer.inspected_point(line, index))
 }
 
 // A line that couldn't be corrected has no strip, since nobody knows which of its tiles are wrong.

@@ -3,8 +3,9 @@
 // Along a line, the mosaic is a polynomial in one variable, of no higher degree. So each line is
 // corrected as a Reed-Solomon word, and votes for its polynomial's value at the point.
 import random
-import ./field { Element }
+import ./field { Element, order }
 import ./plane { Line, Point, Slope, slope_count, tile_count }
+import ./polynomial { item }
 import ./reed_muller { Degree }
 import ./reed_solomon { Correction, Word, is_within_limit, word_size }
 
@@ -28,6 +29,36 @@ pub spec fn is_sound(inspection: Inspection, degree: Degree) -> Bool {
     and inspection.vote() == found.coefficients[0]
 }
 
+// A line whose tiles are within the limit of a polynomial votes for that one's value at 0.
+pub spec fn is_complete(inspection: Inspection, degree: Degree) -> Bool {
+  every original: List<Element> {
+    if is_within_limit(inspection.tiles, original, degree) { inspection.vote() == original[0] }
+  }
+}
+
+// Whether an inspection has the tiles that this mosaic has along its line, apart from the start.
+pub spec fn is_taken_from(inspection: Inspection, mosaic: [u8]) -> Bool {
+  every steps in 1..order {
+    inspection.tiles[steps - 1] == item(mosaic, inspection.line.point(steps).index())
+  }
+}
+
+// Whether these are different lines through the point, and each was corrected as well as can be.
+pub spec fn is_survey(inspections: [Inspection], point: Point, degree: Degree) -> Bool {
+  inspections.all_distinct(each => each.line.slope) and every each in inspections {
+    each.line.start == point and is_sound(each, degree) and is_complete(each, degree)
+  }
+}
+
+pub spec fn passes(line: Line, point: Point) -> Bool {
+  any steps in 1..order { line.point(steps) == point }
+}
+
+// Whether each tile that has been read so far was this mosaic's.
+pub spec fn has_read(mosaic: [u8]) -> Bool {
+  every look(point, _) returned tile { tile == item(mosaic, point.index()) }
+}
+
 // Inspects some random lines through a point. `answer` takes the vote.
 pub fn survey<E>(
   edit rng: random.Rng,
@@ -41,9 +72,32 @@ pub fn survey<E>(
     result.size == count and result.all(each => is_sound(each, degree))
   }
 
+  claim if succeeds { is_survey(result, point, degree) }
+  claim if succeeds {
+    look.calls.size == count * word_size
+      and every look(at, _) returned _ { result.any(each => passes(each.line, at)) }
+  }
+
+  claim every mosaic: List<u8> {
+    if succeeds and has_read(mosaic) { result.all(each => is_taken_from(each, mosaic)) }
+  }
+
   var inspections = List<Inspection>()
-  for done, line in draw_lines(edit rng, point, count) {
+  lines = draw_lines(edit rng, point, count)
+  for done, line in lines {
     invariant look.calls.size == done * word_size
+    invariant inspections.size == done
+    invariant every look(at, _) returned _ {
+      any i in 0..done { passes(lines[i], at) }
+    }
+
+    invariant every i, each in inspections {
+      each.line == lines[i] and is_sound(each, degree) and is_complete(each, degree)
+    }
+
+    invariant every mosaic: List<u8> {
+      if has_read(mosaic) { inspections.all(each => is_taken_from(each, mosaic)) }
+    }
 
     inspections.push(inspect(line, degree, read_tile))
   }
@@ -53,24 +107,47 @@ pub fn survey<E>(
 
 // Returns different lines through the point, so no two of them share any other tile.
 fn draw_lines(edit rng: random.Rng, start: Point, count: LineCount) -> List<Line> {
+  claim result.size == count and result.all_distinct(line => line.slope)
+  claim every line in result { line.start == start }
+
   rng.sample(List.filled_by(slope_count, slope => Slope(slope)), count)
     .map(slope => Line { start, slope })
 }
 
 // Returns the point that the item at this index of a line's word comes from.
-pub fn inspected_point(line: Line, index: Size) -> Point {
+fn inspected_point(line: Line, index: Size) -> Point {
   require index < word_size
 
   line.point(index + 1)
+}
+
+pub fn inspected_points(line: Line) -> List<Point> {
+  claim result.size == word_size and every i, point in result { point == line.point(i + 1) }
+
+  List.filled_by(word_size, index => inspected_point(line, index))
 }
 
 // Reads and corrects one line. The tile at its start isn't read, since a vandal would aim there.
 fn inspect<E>(line: Line, degree: Degree, read_tile: fn(Point) -> u8 fails E) -> Inspection {
   claim look.calls.size <= word_size
   claim if succeeds { look.calls.size == word_size and is_sound(result, degree) }
+  claim if succeeds { result.line == line and is_complete(result, degree) }
+  claim every look(at, _) returned _ { passes(line, at) }
+  claim every mosaic: List<u8> {
+    if succeeds and has_read(mosaic) { is_taken_from(result, mosaic) }
+  }
 
   var tiles = [u8(0); word_size]
-  for index in 0..word_size { tiles[index] = look(inspected_point(line, index), read_tile) }
+  for index in 0..word_size {
+    invariant every look(at, _) returned _ { passes(line, at) }
+    invariant every mosaic: List<u8> {
+      if has_read(mosaic) {
+        every steps in 1..index + 1 { tiles[steps - 1] == item(mosaic, line.point(steps).index()) }
+      }
+    }
+
+    tiles[index] = look(inspected_point(line, index), read_tile)
+  }
 
   Inspection { line, tiles, correction: reed_solomon.correct(tiles, degree) }
 }
