@@ -2,11 +2,13 @@
 //
 // Along a line, the mosaic is a polynomial in one variable, of no higher degree. So each line is
 // corrected as a Reed-Solomon word, and votes for its polynomial's value at the point.
+part proofs/restorer
+
 import random
 import ./field { Element, order }
 import ./plane { Line, Point, Slope, slope_count, tile_count }
-import ./polynomial { item }
-import ./reed_muller { Degree }
+import ./polynomial { exact_value, item }
+import ./reed_muller { Degree, has_degree, runs_along }
 import ./reed_solomon { Correction, Word, is_within_limit, word_size }
 
 // The most lines that stay under a tenth of the mosaic.
@@ -36,10 +38,14 @@ pub spec fn is_complete(inspection: Inspection, degree: Degree) -> Bool {
   }
 }
 
+pub spec fn tile_on(mosaic: [u8], line: Line, steps: Int) -> Int {
+  if 0 <= steps < order { item(mosaic, line.point(steps).index()) } else { 0 }
+}
+
 // Whether an inspection has the tiles that this mosaic has along its line, apart from the start.
 pub spec fn is_taken_from(inspection: Inspection, mosaic: [u8]) -> Bool {
   every steps in 1..order {
-    inspection.tiles[steps - 1] == item(mosaic, inspection.line.point(steps).index())
+    inspection.tiles[steps - 1] == tile_on(mosaic, inspection.line, steps)
   }
 }
 
@@ -142,7 +148,7 @@ fn inspect<E>(line: Line, degree: Degree, read_tile: fn(Point) -> u8 fails E) ->
     invariant every look(at, _) returned _ { passes(line, at) }
     invariant every mosaic: List<u8> {
       if has_read(mosaic) {
-        every steps in 1..index + 1 { tiles[steps - 1] == item(mosaic, line.point(steps).index()) }
+        every steps in 1..index + 1 { tiles[steps - 1] == tile_on(mosaic, line, steps) }
       }
     }
 
@@ -202,18 +208,55 @@ pub proof fn is_never_wrong(inspections: [Inspection], degree: Degree, letter: E
   }
 }
 
-proof fn votes_truly(inspection: Inspection, degree: Degree, letter: Element) {
-  require is_sound(inspection, degree), is_repairable(inspection, degree, letter)
+// How many of a line's tiles differ between two mosaics. The one at its start doesn't count.
+pub spec fn damage(line: Line, clean: [u8], damaged: [u8]) -> Int {
+  range_list(1, order).count(steps => tile_on(clean, line, steps) != tile_on(damaged, line, steps))
+}
 
-  claim if inspection.vote() is some(value) { value == letter }
+// Whether more than half of the lines have less damage than half of the code's distance.
+pub spec fn is_mostly_intact(
+  inspections: [Inspection],
+  degree: Degree,
+  clean: [u8],
+  damaged: [u8],
+) -> Bool {
+  2 * inspections.count(each => 2 * damage(each.line, clean, damaged) < word_size - degree)
+    > inspections.size
+}
 
-  if inspection.correction is some(found) {
-    prove every original: List<Element> {
-      if is_within_limit(inspection.tiles, original, degree) {
-        original[0] == found.coefficients[0]
-      }
-    } by {
-      reed_solomon.nearest_is_unique(inspection.tiles, original, found.coefficients, degree)
+// If most lines are within their limit, the restorer answers, and with the tile that the clean
+// mosaic has at the point.
+pub proof fn is_right(
+  inspections: [Inspection],
+  point: Point,
+  degree: Degree,
+  clean: [u8],
+  damaged: [u8],
+) {
+  require has_degree(clean, degree), is_survey(inspections, point, degree)
+  require inspections.all(each => is_taken_from(each, damaged))
+  require is_mostly_intact(inspections, degree, clean, damaged)
+
+  claim answer(inspections) is some(value) and value == item(clean, point.index())
+
+  prove every each in inspections {
+    if 2 * damage(each.line, clean, damaged) < word_size - degree {
+      each.vote() is some(value) and value == item(clean, point.index())
     }
+  } by {
+    intact_line_votes(each, degree, clean, damaged)
   }
+
+  letter = Element(item(clean, point.index()) % order)
+  prove inspections.count(each => each.vote() == letter)
+    >= inspections.count(each => 2 * damage(each.line, clean, damaged) < word_size - degree)
+}
+
+// An untouched mosaic has no damage, so whichever lines are drawn, they give its tile.
+pub proof fn untouched_is_intact(inspections: [Inspection], degree: Degree, clean: [u8]) {
+  require not inspections.is_empty()
+
+  claim is_mostly_intact(inspections, degree, clean, clean)
+
+  prove every each in inspections { damage(each.line, clean, clean) == 0 }
 }
