@@ -12,7 +12,8 @@ import crc
 import ./alphabet { Alphabet }
 import ./field { order }
 import ./plane { tile_count }
-import ./reed_muller { Degree, capacity }
+import ./polynomial { item }
+import ./reed_muller { Degree, capacity, has_degree, letter_point }
 
 pub const signature = "MOSAIC1\n"
 
@@ -34,7 +35,29 @@ pub table Flaw | message: Str {
   bad_header   | "has a damaged header, and only damaged tiles can be restored"
 }
 
+// Whether these are the undamaged tiles of a mosaic that has this header and this inscription.
+pub spec fn Header.hides(self, tiles: [u8], text: [Char]) -> Bool {
+  has_degree(tiles, @degree) and text.size == @letter_count and every index, letter in text {
+    value = item(tiles, letter_point(@degree, index).index())
+    0 <= value < order and @alphabet.letters[value] == letter
+  }
+}
+
+// Whether these bytes start with this header, in the layout above.
+pub spec fn Header.is_start_of(self, bytes: [u8]) -> Bool {
+  bytes.size >= size
+    and bytes.starts_with(signature)
+    and bytes[degree_at] == @degree
+    and bytes.load_le16(letter_count_at) == @letter_count
+    and (every value in 0..order {
+      bytes.load_le32(alphabet_at + 4 * value) == Int(@alphabet.letters[value])
+    })
+    and bytes.load_le32(checksum_at) == crc.crc32(0, bytes[..checksum_at])
+}
+
 pub fn Header.encode(self) -> List<u8> {
+  claim result.size == size and @is_start_of(result)
+
   var bytes = copy signature.bytes
   bytes.push(u8(@degree))
   bytes.put_le16(u16(@letter_count))
@@ -46,6 +69,11 @@ pub fn Header.encode(self) -> List<u8> {
 // Reads the header from the first bytes of a file that has `total_size` bytes in all.
 pub fn decode(bytes: [u8], total_size: Size) -> Header fails Flaw {
   claim never panics
+  claim every written: Header {
+    if written.is_start_of(bytes) and total_size == file_size { succeeds and result == written }
+  }
+
+  claim if succeeds { result.is_start_of(bytes) and total_size == file_size }
 
   if not bytes.starts_with(signature) { fail :not_a_mosaic }
   if total_size != file_size or bytes.size < size { fail :wrong_size }

@@ -27,6 +27,9 @@ const usual_degree = 12
 type Refusal { message: Text }
 
 fn main() -> u8 {
+  // A file is only ever written in these two places.
+  claim never uses files except [files.read, storage.create, storage.change_tiles]
+
   command = cli.read<Command>("mosaic") catch e { return cli.report(e) }
   run(command) catch e {
     message = match e {
@@ -55,6 +58,12 @@ fn run(command: Command) -> u8 {
 }
 
 fn build(path: Path, text: Text?, settings: options.Build) {
+  claim before storage.create(to, written, tiles) {
+    to == path and any decode_text returned letters { written.hides(tiles, letters) }
+  }
+
+  claim if succeeds { storage.create returned _ }
+
   letters =
     decode_text(if text is some(given) { system.raw_name_bytes(given) } else { read_input() })
   degree = choose_degree(letters.size, settings.degree)
@@ -69,6 +78,8 @@ fn build(path: Path, text: Text?, settings: options.Build) {
 }
 
 fn show(path: Path) {
+  claim never uses files except [files.read]
+
   mosaic = storage.open(path)
   tiles = mosaic.all_tiles()
   if terminal.palette(:output) is :ansi256 | :true_color {
@@ -175,6 +186,10 @@ fn read_all(path: Path, settings: options.Read) -> u8 {
 }
 
 fn decode_text(bytes: [u8]) -> List<Char> {
+  claim if succeeds {
+    bytes.utf8() is some(decoded) and result == decoded.char_list()
+  }
+
   decoded = bytes.utf8() else fail Refusal { message: "the text isn't UTF-8" }
   if decoded.is_empty() { fail Refusal { message: "the text is empty" } }
   decoded.char_list()

@@ -6,7 +6,21 @@ import ./plane { Point, tile_count }
 // An open mosaic, whose tiles stay on disk until they're asked for.
 pub type Reader { file: io.File, pub readonly header: Header }
 
+// Whether a file's contents are this header and then these tiles.
+pub spec fn is_file_of(contents: [u8], found: Header, tiles: [u8]) -> Bool {
+  contents.size == file_size and found.is_start_of(contents) and contents[header.size..] == tiles
+}
+
 pub fn open(path: Path) -> Reader {
+  claim never uses files except [files.read]
+  claim every contents: List<u8> {
+    if succeeds and io.holds(path.display(), contents) {
+      contents.size == file_size and result.header.is_start_of(contents)
+    }
+  }
+
+  claim if succeeds { result.file.name == path.display() }
+
   file = io.open(path)
   size = file.size()
   bytes = file.read_exact(0, min(size, header.size)) else fail Flaw.wrong_size
@@ -26,15 +40,24 @@ pub fn Reader.all_tiles(self) -> List<u8> {
 pub fn create(path: Path, new_header: Header, tiles: [u8]) {
   require tiles.size == tile_count
 
-  io.update(path, max_bytes: file_size, had => {
-    if had is some(bytes) and not bytes.is_empty() and not bytes.starts_with(header.signature) {
-      fail Flaw.not_a_mosaic
-    }
-
-    concat([new_header.encode(), tiles])
-  }) catch io.Error { reason: :too_large, .. } {
+  io.update(
+    path,
+    max_bytes: file_size,
+    had => replacement(had else [], new_header, tiles),
+  ) catch io.Error { reason: :too_large, .. } {
     fail Flaw.too_large
   }
+}
+
+// Returns the contents of a new mosaic, unless they'd take the place of something else.
+fn replacement(had: [u8], new_header: Header, tiles: [u8]) -> List<u8> {
+  require tiles.size == tile_count
+
+  claim succeeds == (had.is_empty() or had.starts_with("MOSAIC1\n"))
+  claim if succeeds { is_file_of(result, new_header, tiles) }
+
+  if not had.is_empty() and not had.starts_with(header.signature) { fail Flaw.not_a_mosaic }
+  concat([new_header.encode(), tiles])
 }
 
 // Lets `deface` edit a mosaic's tiles but not its header, and returns the points that it changed.
@@ -42,9 +65,7 @@ pub fn change_tiles<E>(path: Path, deface: readonly fn(Header, edit [u8]) fails 
   var changed = List<Point>()
   io.update(path, max_bytes: file_size, had => {
     before = had else fail io.error(path, :missing)
-    found = header.decode(before, before.size)
-    var after = copy before
-    deface(found, edit after[header.size..])
+    after = defaced(before, deface)
     changed = plane.points_where(point => after[offset(point)] != before[offset(point)])
     after
   }) catch io.Error { reason: :too_large, .. } {
@@ -52,6 +73,22 @@ pub fn change_tiles<E>(path: Path, deface: readonly fn(Header, edit [u8]) fails 
   }
 
   changed
+}
+
+// Returns a mosaic's contents once `deface` has been at its tiles, and refuses any other contents.
+fn defaced<E>(before: [u8], deface: readonly fn(Header, edit [u8]) fails E) -> List<u8> {
+  claim if succeeds {
+    before.size == file_size and any found: Header { found.is_start_of(before) }
+  }
+
+  claim if succeeds {
+    result.size == before.size and result[..header.size] == before[..header.size]
+  }
+
+  found = header.decode(before, before.size)
+  var after = copy before
+  deface(found, edit after[header.size..])
+  after
 }
 
 fn offset(point: Point) -> Size { header.size + point.index() }
