@@ -11,6 +11,7 @@ import ./header { Flaw, Header }
 import ./options { Command }
 import ./picture
 import ./plane { Point, tile_count }
+import ./recovery { Original, is_query }
 import ./reed_muller { Degree, capacity, max_degree }
 import ./report
 import ./restorer
@@ -156,16 +157,74 @@ fn ask(path: Path, position: options.Position, settings: options.Ask) -> u8 {
   claim restorer.survey.calls.size <= 1
   claim never uses files except [storage.open, storage.Reader.tile]
 
+  // Whatever the lines hold, it gives an answer only if they have a majority.
+  claim if succeeds {
+    any recovery.query_file returned inspections {
+      if restorer.answer(inspections) is none {
+        result == exit_declined and has_concluded(report.no_answer_sentence(settings.lines))
+      } else {
+        result == 0
+      }
+    }
+  }
+
+  // If the mosaic is untouched, or most lines are within their limit, it prints the right letter.
+  claim every original: Original {
+    if is_file_from(path, original) and position <= original.text.size {
+      fails io.Error
+        or (succeeds and any recovery.query_file returned inspections {
+          is_query(inspections, original.header, original.tiles_now(), position - 1, settings.lines)
+            and if original.is_untouched() or original.is_mostly_intact(inspections) {
+              result == 0 and any votes: Size {
+                has_concluded(
+                  report.answer_sentence(original.text[position - 1], votes, settings.lines)
+                )
+              }
+            }
+        })
+    }
+  }
+
   mosaic = storage.open(path)
   point = locate(mosaic.header, position)
   seed = choose_seed(settings.seed)
   var rng = random.new(seed)
-  inspections =
-    restorer.survey(edit rng, point, mosaic.header.degree, settings.lines, at => mosaic.tile(at))
+  inspections = recovery.query_file(edit rng, mosaic, point, settings.lines)
+  prove every original: Original {
+    if is_file_from(path, original) {
+      original.header == mosaic.header
+        and is_query(
+          inspections,
+          original.header,
+          original.tiles_now(),
+          position - 1,
+          settings.lines,
+        )
+    }
+  }
+
+  prove every original: Original {
+    if is_file_from(path, original)
+        and (original.is_untouched() or original.is_mostly_intact(inspections)) {
+      original.is_letter(position - 1, restorer.answer(inspections))
+    }
+  } by {
+    recovery.query_is_right(original, inspections, position - 1, settings.lines)
+  }
 
   Console.print("Letter {position} of {mosaic.header.letter_count} is at {point}. Seed {seed}.")
   Console.print(report.query(mosaic.header, inspections, settings.detail))
   if restorer.answer(inspections) is none { exit_declined } else { 0 }
+}
+
+// Whether the file is one that was built from this original, and has stayed as it is while read.
+spec fn is_file_from(path: Path, original: Original) -> Bool {
+  original.is_consistent() and io.holds(path.display(), original.file)
+}
+
+// Whether the last thing printed is a query's report with this verdict.
+spec fn has_concluded(sentence: Str) -> Bool {
+  last Console.print(printed) returned _ and report.concludes(printed, sentence)
 }
 
 // Makes a query for each letter. Between them they inspect most tiles, so those are loaded at once.

@@ -27,9 +27,23 @@ pub fn share(count: Size) -> Text {
   "{count.with_commas()} of {tile_count.with_commas()} tiles ({percent.to_fixed(1)}%)"
 }
 
+// Whether a query's report ends with this verdict, on a line of its own, and then the caution.
+pub spec fn concludes(report: [u8], sentence: [u8]) -> Bool {
+  report.ends_with("\n".bytes + sentence + "\n".bytes + caution.bytes)
+}
+
 // Returns which tiles were inspected, what each line says, and the outcome of the vote.
 pub fn query(header: Header, inspections: [Inspection], detail: Detail) -> Text {
   claim result.ends_with(caution)
+  claim if restorer.answer(inspections) is some(value) {
+    letter = header.alphabet.letters[value]
+    concludes(
+      result,
+      answer_sentence(letter, restorer.votes_for(inspections, value), inspections.size),
+    )
+  } else {
+    concludes(result, no_answer_sentence(inspections.size))
+  }
 
   var text = ""
   points = inspections.flat_map(each => inspected_points(each.line))
@@ -110,18 +124,24 @@ fn direction(line: Line) -> Text {
 fn finding(header: Header, inspection: Inspection) -> Text {
   correction = inspection.correction else return "too damaged to correct, so it has no vote"
   errors = correction.error_count(inspection.tiles).with_noun("tile")
-  "corrected {errors}, and votes for {letter_name(header, correction.values[0])}"
+  "corrected {errors}, and votes for {letter_name(header.alphabet.letters[correction.values[0]])}"
 }
 
 fn verdict(header: Header, inspections: [Inspection]) -> Text {
-  lines = inspections.size.with_noun("line")
-  value =
-    restorer.answer(inspections) else return "No answer: no letter has a majority of the {lines}."
-  "Answer: {letter_name(header, value)}, by {restorer.votes_for(inspections, value)} of {lines}."
+  value = restorer.answer(inspections) else return no_answer_sentence(inspections.size)
+  votes = restorer.votes_for(inspections, value)
+  answer_sentence(header.alphabet.letters[value], votes, inspections.size)
 }
 
-fn letter_name(header: Header, value: Element) -> Text {
-  letter = header.alphabet.letters[value]
+pub fn answer_sentence(letter: Char, votes: Size, lines: Size) -> Text {
+  "Answer: {letter_name(letter)}, by {votes} of {lines.with_noun("line")}."
+}
+
+pub fn no_answer_sentence(lines: Size) -> Text {
+  "No answer: no letter has a majority of the {lines.with_noun("line")}."
+}
+
+fn letter_name(letter: Char) -> Text {
   if letter.is_unsafe_to_print() { code_point(letter) } else { "'{letter}'" }
 }
 

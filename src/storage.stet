@@ -6,6 +6,8 @@ import ./plane { Point, tile_count }
 // An open mosaic, whose tiles stay on disk until they're asked for.
 pub type Reader { file: io.File, pub readonly header: Header }
 
+pub spec fn Reader.name(self) -> Str { @file.name }
+
 // Whether a file's contents are this header and then these tiles.
 pub spec fn is_file_of(contents: [u8], found: Header, tiles: [u8]) -> Bool {
   contents.size == file_size and found.is_start_of(contents) and contents[header.size..] == tiles
@@ -19,7 +21,17 @@ pub fn open(path: Path) -> Reader {
     }
   }
 
-  claim if succeeds { result.file.name == path.display() }
+  claim every contents: List<u8> {
+    every written: Header {
+      if io.holds(path.display(), contents)
+          and contents.size == file_size
+          and written.is_start_of(contents) {
+        fails io.Error or (succeeds and result.header == written)
+      }
+    }
+  }
+
+  claim if succeeds { result.name() == path.display() }
 
   file = io.open(path)
   size = file.size()
@@ -28,11 +40,23 @@ pub fn open(path: Path) -> Reader {
 }
 
 pub fn Reader.tile(self, point: Point) -> u8 {
+  claim every contents: List<u8> {
+    if io.holds(@name(), contents) and contents.size == file_size {
+      fails io.Error or (succeeds and result == contents[offset(point)])
+    }
+  }
+
   bytes = @file.read_exact(offset(point), 1) else fail Flaw.wrong_size
   bytes[0]
 }
 
 pub fn Reader.all_tiles(self) -> List<u8> {
+  claim every contents: List<u8> {
+    if io.holds(@name(), contents) and contents.size == file_size {
+      fails io.Error or (succeeds and result == contents[header.size..])
+    }
+  }
+
   @file.read_exact(header.size, tile_count) else fail Flaw.wrong_size
 }
 

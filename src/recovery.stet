@@ -1,0 +1,107 @@
+// Runs the restorer on a mosaic's file, and ties its vote to the text that was hidden there.
+import io
+import random
+import ./field { Element }
+import ./header { Header, file_size }
+import ./plane { Point }
+import ./polynomial { item }
+import ./reed_muller { letter_point }
+import ./restorer { Inspection, LineCount, is_survey, is_taken_from }
+import ./storage { Reader }
+
+// What the restorer can't see: the text and the clean tiles that a file was built from.
+pub data Original { header: Header, text: List<Char>, clean: List<u8>, file: List<u8> }
+
+// The file has the header that it was built with. Anything may have been done to its tiles.
+pub spec fn Original.is_consistent(self) -> Bool {
+  @header.hides(@clean, @text) and @file.size == file_size and @header.is_start_of(@file)
+}
+
+pub spec fn Original.tiles_now(self) -> [u8] { @file[min(header.size, @file.size)..] }
+pub spec fn Original.is_untouched(self) -> Bool { @tiles_now() == @clean }
+
+pub spec fn Original.is_mostly_intact(self, inspections: [Inspection]) -> Bool {
+  restorer.is_mostly_intact(inspections, @header.degree, @clean, @tiles_now())
+}
+
+// Whether an answer stands for the text's letter at this index.
+pub spec fn Original.is_letter(self, index: Int, answer: Element?) -> Bool {
+  0 <= index < @text.size
+    and answer is some(value)
+    and @header.alphabet.letters[value] == @text[index]
+}
+
+// Whether these are so many different lines through a letter's point, with these tiles on them.
+pub spec fn is_query(
+  inspections: [Inspection],
+  found: Header,
+  tiles: [u8],
+  index: Int,
+  count: Int,
+) -> Bool {
+  0 <= index < found.letter_count
+    and inspections.size == count
+    and is_survey(inspections, letter_point(found.degree, index), found.degree)
+    and inspections.all(each => is_taken_from(each, tiles))
+}
+
+pub proof fn query_is_right(
+  original: Original,
+  inspections: [Inspection],
+  index: Int,
+  count: LineCount,
+) {
+  require original.is_consistent()
+  require is_query(inspections, original.header, original.tiles_now(), index, count)
+  require original.is_untouched() or original.is_mostly_intact(inspections)
+
+  claim original.is_letter(index, restorer.answer(inspections))
+
+  degree = original.header.degree
+  restorer.untouched_is_intact(inspections, degree, original.clean)
+  restorer.is_right(
+    inspections,
+    letter_point(degree, index),
+    degree,
+    original.clean,
+    original.tiles_now(),
+  )
+}
+
+// Surveys a point, and reads each tile from the file as it's needed.
+pub fn query_file(
+  edit rng: random.Rng,
+  mosaic: Reader,
+  point: Point,
+  count: LineCount,
+) -> List<Inspection> {
+  claim if succeeds {
+    result.size == count and is_survey(result, point, mosaic.header.degree)
+  }
+
+  claim every tiles: List<u8> {
+    if every Reader.tile(_, at) returned tile { tile == item(tiles, at.index()) } {
+      restorer.has_read(tiles)
+    }
+  }
+
+  claim every contents: List<u8> {
+    if io.holds(mosaic.name(), contents) and contents.size == file_size {
+      every Reader.tile(_, at) returned tile { tile == item(contents[header.size..], at.index()) }
+    }
+  }
+
+  claim every contents: List<u8> {
+    if io.holds(mosaic.name(), contents) and contents.size == file_size {
+      fails io.Error or succeeds
+    }
+  }
+
+  claim every contents: List<u8> {
+    if succeeds and io.holds(mosaic.name(), contents) and contents.size == file_size {
+      result.all(each => is_taken_from(each, contents[header.size..]))
+    }
+  }
+
+  restorer.survey(edit rng, point, mosaic.header.degree, count, at => mosaic.tile(at))
+}
