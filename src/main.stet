@@ -229,15 +229,34 @@ spec fn has_concluded(sentence: Str) -> Bool {
 
 // Makes a query for each letter. Between them they inspect most tiles, so those are loaded at once.
 fn read_all(path: Path, settings: options.Read) -> u8 {
+  claim never uses files except [files.read]
+
+  // It prints the outcome of one query for each letter, and that's the right letter wherever the
+  // mosaic is untouched, or most of the query's lines are within their limit.
+  claim every original: Original {
+    if is_file_from(path, original) {
+      fails io.Error
+        or (succeeds and any recovery.query_all returned answers {
+          answers.size == original.text.size
+            and (every index, answer in answers {
+              original.is_recovered(index, answer, settings.lines)
+            })
+            and result == (if answers.any(answer => answer is none) { exit_declined } else { 0 })
+            and last Console.print(printed) returned _
+            and report.spells_out(printed, original.header, answers)
+        })
+    }
+  }
+
   mosaic = storage.open(path)
   tiles = mosaic.all_tiles()
-  degree = mosaic.header.degree
   seed = choose_seed(settings.seed)
-  var rng = random.new(seed), answers = List<Element?>()
-  for index in 0..mosaic.header.letter_count {
-    point = reed_muller.letter_point(degree, index)
-    inspections = restorer.survey(edit rng, point, degree, settings.lines, at => tiles[at.index()])
-    answers.push(restorer.answer(inspections))
+  var rng = random.new(seed)
+  answers = recovery.query_all(edit rng, mosaic.header, tiles, settings.lines)
+  prove every original: Original {
+    if is_file_from(path, original) {
+      original.header == mosaic.header and original.tiles_now() == tiles
+    }
   }
 
   Console.print(report.inscription(mosaic.header, answers, seed))

@@ -3,7 +3,7 @@ import io
 import random
 import ./field { Element }
 import ./header { Header, file_size }
-import ./plane { Point }
+import ./plane { Point, tile_count }
 import ./polynomial { item }
 import ./reed_muller { letter_point }
 import ./restorer { Inspection, LineCount, is_survey, is_taken_from }
@@ -105,3 +105,83 @@ pub fn query_file(
 
   restorer.survey(edit rng, point, mosaic.header.degree, count, at => mosaic.tile(at))
 }
+
+// Makes a query for each letter in turn, on tiles that are already loaded, and returns the answers.
+pub fn query_all(
+  edit rng: random.Rng,
+  found: Header,
+  tiles: [u8],
+  count: LineCount,
+) -> List<Element?> {
+  require tiles.size == tile_count
+
+  claim result.size == found.letter_count and query_loaded.calls.size == result.size
+  claim every original: Original {
+    if original.is_source_of(found, tiles) {
+      every index, answer in result { original.is_recovered(index, answer, count) }
+    }
+  }
+
+  var answers = List<Element?>()
+  for index in 0..found.letter_count {
+    invariant answers.size == index and query_loaded.calls.size == index
+    invariant every original: Original {
+      if original.is_source_of(found, tiles) {
+        every earlier, answer in answers { original.is_recovered(earlier, answer, count) }
+      }
+    }
+
+    inspections = query_loaded(edit rng, found, tiles, index, count)
+    prove every original: Original {
+      if original.is_source_of(found, tiles)
+          and (original.is_untouched() or original.is_mostly_intact(inspections)) {
+        original.is_letter(index, restorer.answer(inspections))
+      }
+    } by {
+      query_is_right(original, inspections, index, count)
+    }
+
+    answers.push(restorer.answer(inspections))
+  }
+
+  answers
+}
+
+pub spec fn Original.is_source_of(self, found: Header, tiles: [u8]) -> Bool {
+  @is_consistent() and @header == found and @tiles_now() == tiles
+}
+
+// Whether an answer is the vote of a query that was made for this letter, and is the right letter
+// if the mosaic is untouched, or most of that query's lines are within their limit.
+pub spec fn Original.is_recovered(self, index: Int, answer: Element?, count: Int) -> Bool {
+  any query_loaded(index: asked) returned inspections {
+    asked == index
+      and is_query(inspections, @header, @tiles_now(), index, count)
+      and answer == restorer.answer(inspections)
+      and if @is_untouched() or @is_mostly_intact(inspections) { @is_letter(index, answer) }
+  }
+}
+
+fn query_loaded(
+  edit rng: random.Rng,
+  found: Header,
+  tiles: [u8],
+  index: Size,
+  count: LineCount,
+) -> List<Inspection> {
+  require index < found.letter_count
+
+  claim restorer.has_read(tiles) and is_query(result, found, tiles, index, count)
+
+  point = letter_point(found.degree, index)
+  inspections = restorer.survey(edit rng, point, found.degree, count, at => tile_at(tiles, at))
+  prove every tile_at(_, at) returned tile { tile == item(tiles, at.index()) }
+  prove if every tile_at(_, at) returned tile { tile == item(tiles, at.index()) } {
+    restorer.has_read(tiles)
+  }
+
+  inspections
+}
+
+// This has a name so that claims can say what it returned.
+fn tile_at(tiles: [u8], point: Point) -> u8 { tiles[point.index()] }

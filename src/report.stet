@@ -69,12 +69,24 @@ pub fn query(header: Header, inspections: [Inspection], detail: Detail) -> Text 
   text + caution
 }
 
+// Whether a report starts with each answer's letter in turn, or a gap, and then a blank line.
+pub spec fn spells_out(report: [u8], header: Header, answers: [Element?]) -> Bool {
+  report.starts_with(answers.flat_map(answer => spelling(header, answer)) + "\n\n".bytes)
+}
+
+spec fn spelling(header: Header, answer: Element?) -> [u8] {
+  if answer is some(value) { printable(header.alphabet.letters[value]).bytes } else { gap.bytes }
+}
+
 // Returns the answers to a query for each letter, as one text.
 pub fn inscription(header: Header, answers: [Element?], seed: Int) -> Text {
   claim result.ends_with(caution)
+  claim spells_out(result, header, answers)
 
   var text = ""
-  for answer in answers {
+  for done, answer in answers {
+    invariant text.bytes == answers[..done].flat_map(each => spelling(header, each))
+
     text.add(if answer is some(value) { printable(header.alphabet.letters[value]) } else { gap })
   }
 
@@ -89,6 +101,10 @@ pub fn inscription(header: Header, answers: [Element?], seed: Int) -> Text {
 
 // A fooled restorer can give any letter, including one that a terminal would act on.
 fn printable(letter: Char) -> Text {
+  claim if not letter.is_unsafe_to_print() or letter is '\n' | '\t' { result == "{letter}" }
+  claim never panics
+  claim terminates
+
   if letter.is_unsafe_to_print() and letter is not '\n' | '\t' {
     "<{code_point(letter)}>"
   } else {
