@@ -8,6 +8,8 @@ pub data Alphabet { letters: [Char; order] }
 // A value stands for the code point with that number, so ASCII is itself. Any letter beyond those
 // takes the highest value that the text has no other use for.
 pub fn covering(text: [Char]) -> Alphabet? {
+  claim if result is some(found) { text.all(letter => found.letters.has(letter)) }
+
   var letters = [Char(0); order]
   for value in 0..order { letters[value] = Char(u8(value)) }
   for letter in text {

@@ -115,6 +115,8 @@ pub fn query_all(
 ) -> List<Element?> {
   require tiles.size == tile_count
 
+  claim never panics
+  claim terminates
   claim result.size == found.letter_count and query_loaded.calls.size == result.size
   claim every original: Original {
     if original.is_source_of(found, tiles) {

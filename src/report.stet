@@ -34,6 +34,7 @@ pub spec fn concludes(report: [u8], sentence: [u8]) -> Bool {
 
 // Returns which tiles were inspected, what each line says, and the outcome of the vote.
 pub fn query(header: Header, inspections: [Inspection], detail: Detail) -> Text {
+  claim never panics
   claim result.ends_with(caution)
   claim if restorer.answer(inspections) is some(value) {
     letter = header.alphabet.letters[value]
@@ -80,6 +81,7 @@ spec fn spelling(header: Header, answer: Element?) -> [u8] {
 
 // Returns the answers to a query for each letter, as one text.
 pub fn inscription(header: Header, answers: [Element?], seed: Int) -> Text {
+  claim never panics
   claim result.ends_with(caution)
   claim spells_out(result, header, answers)
 
