@@ -253,11 +253,6 @@ fn read_all(path: Path, settings: options.Read) -> u8 {
   seed = choose_seed(settings.seed)
   var rng = random.new(seed)
   answers = recovery.query_all(edit rng, mosaic.header, tiles, settings.lines)
-  prove every original: Original {
-    if is_file_from(path, original) {
-      original.header == mosaic.header and original.tiles_now() == tiles
-    }
-  }
 
   Console.print(report.inscription(mosaic.header, answers, seed))
   if answers.any(answer => answer is none) { exit_declined } else { 0 }

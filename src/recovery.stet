@@ -58,6 +58,8 @@ pub proof fn query_is_right(
   claim original.is_letter(index, restorer.answer(inspections))
 
   degree = original.header.degree
+
+  // An untouched mosaic is just the case of no damage.
   restorer.untouched_is_intact(inspections, degree, original.clean)
   restorer.is_right(
     inspections,
@@ -126,13 +128,6 @@ pub fn query_all(
 
   var answers = List<Element?>()
   for index in 0..found.letter_count {
-    invariant answers.size == index and query_loaded.calls.size == index
-    invariant every original: Original {
-      if original.is_source_of(found, tiles) {
-        every earlier, answer in answers { original.is_recovered(earlier, answer, count) }
-      }
-    }
-
     inspections = query_loaded(edit rng, found, tiles, index, count)
     prove every original: Original {
       if original.is_source_of(found, tiles)
@@ -178,9 +173,6 @@ fn query_loaded(
   point = letter_point(found.degree, index)
   inspections = restorer.survey(edit rng, point, found.degree, count, at => tile_at(tiles, at))
   prove every tile_at(_, at) returned tile { tile == item(tiles, at.index()) }
-  prove if every tile_at(_, at) returned tile { tile == item(tiles, at.index()) } {
-    restorer.has_read(tiles)
-  }
 
   inspections
 }

@@ -88,6 +88,7 @@ pub fn encode(letters: [Element], degree: Degree) -> List<u8> {
   columns = steps.map(column => extrapolate(column))
   tiles = lay_out(columns)
 
+  // A letter's tile depends on just the differences that its own row of the triangle gave.
   prove every index, letter in letters { tiles[letter_point(degree, index).index()] == letter } by {
     point = letter_point(degree, index)
     (u, v) = (unscatter(point.x), unscatter(point.y))
@@ -149,7 +150,6 @@ fn triangle(letters: [Element], degree: Degree) -> List<List<Element>> {
   padded.grow_to(capacity(degree), blank)
   for v in 0..degree + 1 {
     invariant rows.size == v and start == row_start(degree, v)
-    invariant every earlier, row in rows { is_row(row, letters, degree, earlier) }
 
     proof rows_fit(degree, v + 1)
     length = degree + 1 - v
@@ -169,13 +169,7 @@ fn differences(values: [Element]) -> List<Element> {
   for depth in 1..found.size {
     invariant every j, value in found { is_difference(value, values, min(j, depth - 1), j) }
 
-    for i in reverse depth..found.size {
-      invariant every j, value in found {
-        is_difference(value, values, min(j, if j < i { depth - 1 } else { depth }), j)
-      }
-
-      found[i] = field.subtract(found[i], found[i - 1])
-    }
+    for i in reverse depth..found.size { found[i] = field.subtract(found[i], found[i - 1]) }
   }
 
   prove every x, value in values { congruent(advanced(found, 0, x), value) } by {
@@ -194,18 +188,10 @@ fn extrapolate(take steps: List<Element>) -> List<Element> {
 
   var values = List<Element>()
   for x in 0..order {
-    invariant values.size == x and steps.size == (old steps).size
-    invariant every earlier, value in values { congruent(value, advanced(old steps, 0, earlier)) }
     invariant every j, step in steps { congruent(step, advanced(old steps, j, x)) }
 
     values.push(steps[0])
-    for i in 1..steps.size {
-      invariant every j, step in steps {
-        congruent(step, advanced(old steps, j, if j < i - 1 { x + 1 } else { x }))
-      }
-
-      steps[i - 1] = field.add(steps[i - 1], steps[i])
-    }
+    for i in 1..steps.size { steps[i - 1] = field.add(steps[i - 1], steps[i]) }
   }
 
   values

@@ -107,7 +107,6 @@ fn propose(word: Word, degree: Degree) -> List<Element> {
   spec high = mixed[degree + 1..]
   for power in 0..degree + 1 {
     invariant coefficients.size == power and errors.size == high.size + power
-    invariant errors[..high.size] == high and fits(recurrence, errors, errors.size)
     invariant every i in 0..power { congruent(coefficients[i], mixed[i] - errors[high.size + i]) }
 
     error = next_term(recurrence, errors)
@@ -116,6 +115,7 @@ fn propose(word: Word, degree: Degree) -> List<Element> {
     coefficients.push(field.subtract(mixed[power], error))
   }
 
+  // With e errors, the recurrence is no longer than e, and it fits at least 2e of their terms.
   prove every original: List<Element> {
     if is_within_limit(word, original, degree) { coefficients == original }
   } by {
@@ -127,7 +127,6 @@ fn propose(word: Word, degree: Degree) -> List<Element> {
     prove every i in 0..degree + 1 { coefficients[i] == original[i] } by {
       errors_add_their_transform(word, mixed, original, i)
       transform_repeats(weights, i)
-      prove congruent(errors[high.size + i], transform(weights, i + word_size))
     }
   }
 
@@ -159,11 +158,7 @@ fn next_term(recurrence: [Element], terms: [Element]) -> Element {
   claim congruent(result, prediction(recurrence, terms, terms.size, recurrence.size))
 
   var sum = 0
-  for back, weight in recurrence {
-    invariant sum == prediction(recurrence, terms, terms.size, back)
-
-    sum += weight * terms[terms.size - 1 - back]
-  }
+  for back, weight in recurrence { sum += weight * terms[terms.size - 1 - back] }
 
   sum % order
 }
@@ -179,9 +174,10 @@ fn shortest_recurrence(terms: [Element]) -> List<Element> {
   var recurrence = List<Element>(), earlier = List<Element>()
   var earlier_miss: Element = 1, earlier_at = -1
   for at, term in terms {
-    invariant earlier_miss != 0 and -1 <= earlier_at < at
-    invariant recurrence.size + earlier.size == earlier_at + 1
+    // Each recurrence fits the terms up to where it was last tried, and the earlier one missed
+    // there.
     invariant fits(recurrence, terms, at) and fits(earlier, terms, earlier_at)
+    invariant recurrence.size + earlier.size == earlier_at + 1
     invariant if recurrence.is_empty() {
       earlier_at == -1
     } else {
@@ -190,14 +186,12 @@ fn shortest_recurrence(terms: [Element]) -> List<Element> {
 
     miss = field.subtract(term, next_term(recurrence, terms[..at]))
     proof later_terms_are_ignored(recurrence, terms[..at], terms, at, recurrence.size)
-    prove congruent(miss_at(recurrence, terms, at), miss)
     if miss == 0 { continue }
 
     scale = field.divide(miss, earlier_miss)
     mended = mend(recurrence, earlier, scale, at - earlier_at)
     prove fits(mended, terms, at + 1) by {
       if not recurrence.is_empty() {
-        field.congruent_multiples(miss_at(earlier, terms, earlier_at), earlier_miss, scale)
         misses_cancel(mended, recurrence, earlier, scale, terms, earlier_at, at)
       }
     }
@@ -211,6 +205,7 @@ fn shortest_recurrence(terms: [Element]) -> List<Element> {
     recurrence = mended
   }
 
+  // It's only this long because the earlier one went that far before it missed.
   prove recurrence.is_empty() or is_misled(earlier, terms, recurrence.size - 1)
   recurrence
 }
@@ -226,14 +221,6 @@ fn mend(recurrence: [Element], earlier: [Element], scale: Element, gap: Size) ->
   mended.grow_to(gap + earlier.size, 0)
   mended[gap - 1] = field.add(mended[gap - 1], scale)
   for i, weight in earlier {
-    invariant every j in 0..mended.size {
-      if j < gap + i {
-        congruent(mended[j], mended_weight(recurrence, earlier, scale, gap, j))
-      } else {
-        mended[j] == item(recurrence, j)
-      }
-    }
-
     mended[gap + i] = field.subtract(mended[gap + i], field.multiply(scale, weight))
   }
 

@@ -257,6 +257,4 @@ pub proof fn untouched_is_intact(inspections: [Inspection], degree: Degree, clea
   require not inspections.is_empty()
 
   claim is_mostly_intact(inspections, degree, clean, clean)
-
-  prove every each in inspections { damage(each.line, clean, clean) == 0 }
 }

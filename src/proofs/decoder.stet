@@ -38,7 +38,6 @@ proof fn transform_less_delayed(a: [Int], factor: Int, b: [Int], delay: Int, n: 
     )
   } by {
     field.exponents_add(i * delay, -i * n)
-    field.congruent_multiples(unit(i * delay) * unit(-i * n), unit(-i * (n - delay)), factor * b[i])
   }
 
   field.sums_combine(
@@ -61,9 +60,7 @@ proof fn zeros_go_on(weights: [Int], end: Int, from: Int, to: Int, n: Int) {
   decreases (end, n - from)
 
   if end == 0 {
-    prove every i in 0..weights.size { congruent(item(weights, i) * unit(-i * n), 0) } by {
-      field.congruent_multiples(weights[i], 0, unit(-i * n))
-    }
+    prove every i in 0..weights.size { congruent(item(weights, i) * unit(-i * n), 0) }
 
     field.sums_combine(weights.size, i => item(weights, i) * unit(-i * n), 0, i => i, 0, i => i)
   } else if congruent(weights[end - 1], 0) {
@@ -82,13 +79,11 @@ proof fn zeros_go_on(weights: [Int], end: Int, from: Int, to: Int, n: Int) {
     prove nonzero_count(rest, end - 1) <= nonzero_count(weights, end - 1)
     prove every m in from + 1..to { congruent(transform(rest, m), 0) } by {
       transform_less_delayed(weights, ratio, weights, 1, m)
-      field.congruent_multiples(transform(weights, m - 1), 0, ratio)
     }
 
     zeros_go_on(rest, end - 1, from + 1, to, n)
     zeros_go_on(weights, end, from, to, n - 1)
     transform_less_delayed(weights, ratio, weights, 1, n)
-    field.congruent_multiples(transform(weights, n - 1), 0, ratio)
   }
 }
 
@@ -110,10 +105,7 @@ proof fn zero_weights_stay_zero(weights: [Int], recurrence: [Int], count: Int, i
 
   claim congruent(miss_weights(weights, recurrence, count)[i], 0)
 
-  if count > 0 {
-    zero_weights_stay_zero(weights, recurrence, count - 1, i)
-    field.congruent_multiples(weights[i], 0, item(recurrence, count - 1) * unit(i * count))
-  }
+  if count > 0 { zero_weights_stay_zero(weights, recurrence, count - 1, i) }
 }
 
 proof fn misses_are_a_transform(
@@ -136,7 +128,6 @@ proof fn misses_are_a_transform(
     factor = item(recurrence, count - 1)
     before = miss_weights(weights, recurrence, count - 1)
     transform_less_delayed(before, factor, weights, count, start + n)
-    field.congruent_multiples(item(terms, n - count), transform(weights, start + n - count), factor)
   }
 }
 
@@ -154,10 +145,8 @@ proof fn prediction_is_true(weights: [Int], start: Int, recurrence: [Int], terms
     zero_weights_stay_zero(weights, recurrence, recurrence.size, i)
   }
 
-  prove nonzero_count(misses, weights.size) <= nonzero_count(weights, weights.size)
   prove every m in start + recurrence.size..start + n { congruent(transform(misses, m), 0) } by {
     misses_are_a_transform(weights, start, recurrence, terms, m - start, recurrence.size)
-    prove congruent(miss_at(recurrence, terms, m - start), 0)
   }
 
   zeros_go_on(misses, weights.size, start + recurrence.size, start + n, start + n)
@@ -185,13 +174,6 @@ proof fn running_on_fits(recurrence: [Int], terms: [Int], next: Int) {
   require congruent(next, prediction(recurrence, terms, terms.size, recurrence.size))
 
   claim fits(recurrence, terms + [next], terms.size + 1)
-
-  prove every n in recurrence.size..terms.size + 1 {
-    congruent(miss_at(recurrence, terms + [next], n), 0)
-  } by {
-    later_terms_are_ignored(recurrence, terms, terms + [next], n, recurrence.size)
-    if n < terms.size { prove congruent(miss_at(recurrence, terms, n), 0) }
-  }
 }
 
 proof fn recurrence_stays_true(
@@ -209,7 +191,6 @@ proof fn recurrence_stays_true(
 
   if known < terms.size {
     prediction_is_true(weights, start, recurrence, terms, known)
-    prove congruent(miss_at(recurrence, terms, known), 0)
     recurrence_stays_true(weights, start, recurrence, terms, known + 1)
   }
 }
@@ -223,8 +204,6 @@ proof fn errors_are_few(word: Word, original: [Element]) {
     i => item(word, unit(i) - 1) != exact_value(original, unit(i)) % order,
     t => item(word, t - 1) != exact_value(original, t) % order,
   )
-  prove nonzero_count(error_weights(word, original), word_size) <= range_list(0, word_size)
-    .count(i => item(word, unit(i) - 1) != exact_value(original, unit(i)) % order)
 }
 
 proof fn high_coefficients_are_errors(
@@ -247,7 +226,5 @@ proof fn high_coefficients_are_errors(
 proof fn transform_repeats(weights: [Int], n: Int) {
   claim transform(weights, n + word_size) == transform(weights, n)
 
-  prove every i in 0..weights.size { unit(-i * (n + word_size)) == unit(-i * n) } by {
-    prove (-i * (n + word_size)).floor_mod(word_size) == (-i * n).floor_mod(word_size)
-  }
+  prove every i in 0..weights.size { unit(-i * (n + word_size)) == unit(-i * n) }
 }

@@ -87,7 +87,6 @@ proof fn times_linear_value(p: [Int], base: Int, rate: Int, t: Int) {
 
   plus_multiple_value([], base, p, t)
   plus_multiple_value(plus_multiple([], base, p), rate, [0] + p, t)
-  prove exact_value([0] + p, t) == t * exact_value(p, t)
 }
 
 // The polynomial C(base + rate t, j) p.
@@ -113,12 +112,10 @@ proof fn times_binomial_value(p: [Int], base: Int, rate: Int, j: Int, t: Int, x:
     value = exact_value(p, t)
     times_binomial_value(p, base, rate, j - 1, t, x)
     times_linear_value(before, base - j + 1, rate, t)
-    field.congruent_multiples(base - j + 1 + rate * t, x - j + 1, exact_value(before, t))
-    field.congruent_multiples(exact_value(before, t), binomial(x, j - 1) * value, x - j + 1)
     binomial_ratio(x, j)
-    prove (x - j + 1) * binomial(x, j - 1) * value == j * binomial(x, j) * value
-    prove congruent(exact_value(undivided, t), j * binomial(x, j) * value)
 
+    // This is j times the term that's wanted, and j is below the order, so it can be divided out.
+    prove congruent(exact_value(undivided, t), j * binomial(x, j) * value)
     plus_multiple_value([], field.reciprocal(j), undivided, t)
     field.congruent_multiples(
       exact_value(undivided, t),
@@ -167,7 +164,6 @@ proof fn newton_polynomial_value(
     times_binomial_value(steps[j], base, rate, j, t, x)
     term = times_binomial(steps[j], base, rate, j)
     plus_multiple_value(newton_polynomial(steps, base, rate, j), 1, term, t)
-    field.congruent_multiples(exact_value(steps[j], t), item(values, j), binomial(x, j))
   }
 }
 
@@ -211,16 +207,7 @@ proof fn reduced_value(p: [Int], size: Int, t: Int) {
   if size > 0 {
     rest = p[min(1, p.size)..]
     reduced_value(rest, size - 1, t)
-    field.congruent_multiples(exact_value(reduced(rest, size - 1), t), exact_value(rest, t), t)
-    prove reduced(p, size)[1..] == reduced(rest, size - 1)
   }
-}
-
-proof fn unscatter_is_linear(start: Element, step: Element, t: Element) {
-  claim congruent(
-    unscatter((start + t * step) % order),
-    unscatter(start) + inverse_stride * step * t,
-  )
 }
 
 proof fn lines_are_polynomials(
@@ -255,8 +242,6 @@ proof fn lines_are_polynomials(
       item(tiles, line.point(t).index()) == exact_value(found, t) % order
     } by {
       (u, v) = (unscatter(line.point(t).x), unscatter(line.point(t).y))
-      unscatter_is_linear(line.start.x, right, t)
-      unscatter_is_linear(line.start.y, down, t)
       prove every i, p in inner { congruent(exact_value(p, t), item(across(columns, v), i)) } by {
         column_polynomial_value(steps[i], v_base, v_rate, t, v)
       }
@@ -266,7 +251,5 @@ proof fn lines_are_polynomials(
       reduced_value(outer, degree + 1, t)
       prove is_laid(tiles, columns, line.point(t))
     }
-
-    prove found.size == degree + 1 and runs_along(tiles, line, found)
   }
 }

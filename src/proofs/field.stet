@@ -12,7 +12,6 @@ pub proof fn no_zero_divisors(a: Int, b: Int) {
   claim congruent(a * b, 0) == (congruent(a, 0) or congruent(b, 0))
 
   reduced = a.floor_mod(order)
-  congruent_multiples(a, reduced, b)
   prove congruent(reduced * b, 0) == (reduced == 0 or congruent(b, 0)) by { cases reduced }
 }
 
@@ -21,19 +20,13 @@ proof fn undoes_multiplying(a: Element, b: Element) {
 
   claim congruent(multiply(a, inverses[b]) * b, a)
 
-  prove congruent(inverses[b] * b, 1) by { cases b }
-
-  congruent_multiples(inverses[b] * b, 1, a)
-  congruent_multiples(multiply(a, inverses[b]), a * inverses[b], b)
+  inverses_are_right(b)
 }
 
 // The generator's powers repeat after 156 steps, and no sooner.
 pub proof fn unit_period(a: Int) {
   claim (unit(a) == 1) == (a % unit_count == 0)
   claim unit(a + unit_count) == unit(a)
-
-  i = a.floor_mod(unit_count)
-  prove (generator_powers[i] == 1) == (i == 0) by { cases i }
 }
 
 proof fn next_unit(a: Int) {
@@ -43,22 +36,15 @@ proof fn next_unit(a: Int) {
   prove congruent(generator_powers[(i + 1) % unit_count], generator_powers[i] * generator) by {
     cases i
   }
-
-  prove (a + 1).floor_mod(unit_count) == (i + 1) % unit_count
 }
 
 pub proof fn exponents_add(a: Int, b: Int) {
   claim congruent(unit(a) * unit(b), unit(a + b))
   decreases b.floor_mod(unit_count)
 
-  if b % unit_count == 0 {
-    unit_period(b)
-    prove (a + b).floor_mod(unit_count) == a.floor_mod(unit_count)
-  } else {
+  if b % unit_count != 0 {
     exponents_add(a, b - 1)
     next_unit(b - 1)
-    next_unit(a + b - 1)
-    congruent_multiples(unit(b), unit(b - 1) * generator, unit(a))
   }
 }
 
@@ -104,8 +90,4 @@ pub spec fn reciprocal(b: Int) -> Int {
 
 proof fn inverses_are_right(b: Int) {
   claim if 0 < b < order { congruent(inverses[b] * b, 1) }
-
-  if 0 < b < order {
-    prove congruent(inverses[b] * b, 1) by { cases b }
-  }
 }

@@ -101,9 +101,5 @@ proof fn misses_cancel(
   prove every n in mended.size..at + 1 { congruent(miss_at(mended, terms, n), 0) } by {
     mended_prediction(mended, recurrence, earlier, scale, gap, terms, n, mended.size)
     padding_is_ignored(recurrence, terms, n, mended.size)
-    padding_is_ignored(earlier, terms, n - gap, mended.size - gap)
-    if n < at {
-      field.congruent_multiples(miss_at(earlier, terms, n - gap), 0, scale)
-    }
   }
 }

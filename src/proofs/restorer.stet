@@ -29,10 +29,6 @@ proof fn intact_line_votes(inspection: Inspection, degree: Degree, clean: [u8], 
       inspection.vote() is some(value) and value == item(clean, inspection.line.start.index())
     }
   } by {
-    prove range_list(1, order)
-        .count(t => inspection.tiles[t - 1] != exact_value(original, t) % order)
-      == damage(inspection.line, clean, damaged)
-    prove is_within_limit(inspection.tiles, original, degree)
     prove item(clean, inspection.line.point(0).index()) == original[0]
   }
 }

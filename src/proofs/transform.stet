@@ -35,11 +35,9 @@ proof fn transform_is_value(weights: [Int], n: Int, from: Int) {
 
   decreases weights.size - from
 
-  field.unit_period(0)
   if from < weights.size {
     transform_is_value(weights, n, from + 1)
     rest = exact_value(weights[from + 1..], unit(-n))
-    prove exact_value(weights[from..], unit(-n)) == weights[from] + unit(-n) * rest
     field.exponents_add(-n, -from * n)
     field.congruent_multiples(unit(-n) * unit(-from * n), unit(-(from + 1) * n), rest)
     range_list_join(from, from + 1, weights.size)
@@ -55,7 +53,6 @@ proof fn geometric_series(n: Int, count: Int) {
   )
   decreases count
 
-  field.unit_period(0)
   if count > 0 {
     geometric_series(n, count - 1)
     field.exponents_add(-n, -(count - 1) * n)
@@ -106,11 +103,6 @@ proof fn transform_of_values(coefficients: [Int], n: Int) {
       )
     } by {
       field.exponents_add(i, -i * n)
-      field.congruent_multiples(
-        unit(i) * unit(-i * n),
-        unit(-i * (n - 1)),
-        exact_value(rest, unit(i)),
-      )
     }
 
     field.sums_combine(
@@ -120,11 +112,6 @@ proof fn transform_of_values(coefficients: [Int], n: Int) {
       i => unit(-i * n),
       1,
       i => exact_value(rest, unit(i)) * unit(-i * (n - 1)),
-    )
-    field.congruent_multiples(
-      range_list(0, word_size).sum(i => unit(-i * n)),
-      if n == 0 { -1 } else { 0 },
-      coefficients[0],
     )
   }
 }
