@@ -156,6 +156,7 @@ fn ask(path: Path, position: options.Position, settings: options.Ask) -> u8 {
   // It reads the header, and then only the tiles that one survey asks for.
   claim restorer.survey.calls.size <= 1
   claim never uses files except [storage.open, storage.Reader.tile]
+  claim if succeeds { has_cautioned() }
 
   // Whatever the lines hold, it gives an answer only if they have a majority.
   claim if succeeds {
@@ -227,9 +228,14 @@ spec fn has_concluded(sentence: Str) -> Bool {
   last Console.print(printed) returned _ and report.concludes(printed, sentence)
 }
 
+spec fn has_cautioned() -> Bool {
+  last Console.print(printed) returned _ and printed.ends_with(report.caution)
+}
+
 // Makes a query for each letter. Between them they inspect most tiles, so those are loaded at once.
 fn read_all(path: Path, settings: options.Read) -> u8 {
   claim never uses files except [files.read]
+  claim if succeeds { has_cautioned() }
 
   // It prints the outcome of one query for each letter, and that's the right letter wherever the
   // mosaic is untouched, or most of the query's lines are within their limit.

@@ -9,7 +9,8 @@ import ./reed_muller { letter_point }
 import ./restorer { Inspection, LineCount, is_survey, is_taken_from }
 import ./storage { Reader }
 
-// What the restorer can't see: the text and the clean tiles that a file was built from.
+// A file's contents, with what the restorer can't see: the text and the clean tiles that it was
+// built from. Only claims use this.
 pub data Original { header: Header, text: List<Char>, clean: List<u8>, file: List<u8> }
 
 // The file has the header that it was built with. Anything may have been done to its tiles.
@@ -81,6 +82,7 @@ pub fn query_file(
     result.size == count and is_survey(result, point, mosaic.header.degree)
   }
 
+  // These two carry what the file holds through the closure, for the last claim.
   claim every tiles: List<u8> {
     if every Reader.tile(_, at) returned tile { tile == item(tiles, at.index()) } {
       restorer.has_read(tiles)
@@ -128,6 +130,16 @@ pub fn query_all(
 
   var answers = List<Element?>()
   for index in 0..found.letter_count {
+    // Each answer so far came from a query of its own.
+    invariant answers.size == index and query_loaded.calls.size == index
+
+    // Later queries take nothing away from what's known of the earlier ones.
+    invariant every original: Original {
+      if original.is_source_of(found, tiles) {
+        every earlier, answer in answers { original.is_recovered(earlier, answer, count) }
+      }
+    }
+
     inspections = query_loaded(edit rng, found, tiles, index, count)
     prove every original: Original {
       if original.is_source_of(found, tiles)
@@ -144,6 +156,7 @@ pub fn query_all(
   answers
 }
 
+// Whether this is the original of a header and tiles that have been loaded.
 pub spec fn Original.is_source_of(self, found: Header, tiles: [u8]) -> Bool {
   @is_consistent() and @header == found and @tiles_now() == tiles
 }

@@ -56,6 +56,7 @@ pub spec fn is_survey(inspections: [Inspection], point: Point, degree: Degree) -
   }
 }
 
+// Whether the point is on the line, and isn't its start.
 pub spec fn passes(line: Line, point: Point) -> Bool {
   any steps in 1..order { line.point(steps) == point }
 }
