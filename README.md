@@ -62,22 +62,45 @@ more way to vandalise it. At the highest degree, a build or a query takes about 
 
 ## What's proved
 
-- The vote gives a letter exactly when more than half of the lines vote for it.
-- If most of the lines are within their correction limit of a polynomial that has the letter at
-  their start, the vote never gives another letter, whatever was done to the rest. This rests on a
-  check of each correction against its line's tiles, which runs on every call. That the decoder
-  finds the correction, so that the restorer doesn't decline, is only tested.
-- A query for one letter asks for fewer than a tenth of the tiles. That this is all it reads from the
-  file, besides the header, is only tested.
-- The reports of `ask` and `read` are built to end with the caution. Its wording and printing are
-  only tested.
-- No bytes can crash the reader of a header.
+The two main promises are proved from the text that's hidden to the letter that's printed, for every
+text, degree and choice of lines, and for any damage to the tiles.
+
+- **Building.** The mosaic that `build` hands over to be saved has each letter at its point, and is
+  a polynomial of the header's degree along every line. Its header reads back as it was written.
+- **An untouched mosaic gives back every letter,** by `ask` and by `read`.
+- **If most of a query's lines are within their correction limit, the restorer answers, and with the
+  right letter,** whatever was done to the other tiles. This includes that the decoder always finds
+  the correction.
+- **Without a majority, it declines.** The vote gives a letter exactly when more than half of the
+  lines vote for it. Otherwise `ask` says so, `read` leaves a gap, and the exit code is 1. That a
+  line only votes for a polynomial that it's within the limit of is checked on every call.
+- **The lines.** A query has as many lines as were asked for. They start at the letter's point,
+  share no other tile, and hold the tiles that the file has there. It asks for 156 tiles for each
+  line and none that's off them, which is under a tenth of the mosaic.
+- **The caution** ends the last thing that `ask` or `read` prints, unless it fails with an error.
+- **Other files.** `show`, `ask` and `read` change no file, and the other commands write only
+  through two functions. The contents that those work out replace only an empty file or one that
+  starts as a mosaic does, and after vandalism they have the same header and size.
+- **No crashes** in the encoder, the reader of a header, a query or the making of its report.
+
+The proofs about `ask` and `read` take it that the file has the header and the size that it was
+built with, that it doesn't change while it's read, and that reading it doesn't fail. They start
+once the command line is parsed, and stop at the text that's passed on to be printed.
+
+The claims are on `build`, `ask` and `read_all` in src/main.stet, in terms that src/recovery.stet
+defines. The algebra is in src/proofs/.
 
 ## What's only tested
 
-- An untouched mosaic gives back every letter. The encoder is compared with polynomials that are
-  multiplied out term by term, at every degree.
-- The decoder corrects every number of errors up to the limit, at every degree.
-- The tiles that a report shows are the ones that it depends on.
-- Vandalism changes just the tiles that it shows, and no command overwrites a file of another kind.
-- A crash leaves the old mosaic or the new one, and commands that run at once take turns.
+- Parsing the command line, taking the text from it or from standard input, and choosing the degree.
+  So is that `build` accepts every text that fits.
+- Saving: that the contents reach the file, that a crash leaves the old mosaic or the new one, and
+  that commands that run at once take turns.
+- That the lines are random, and that a seed repeats them.
+- That the tiles that a query asks for are all that `ask` reads, besides the header. A script checks
+  that against the kernel's count.
+- The wording of the verdict and the caution, and how a control character is named.
+- The rest of a report: each line's direction, damage and vote, which are compared with a plain
+  model, and that the tiles shown are the ones that it depends on.
+- Vandalism follows its options, and changes just the tiles that it shows.
+- The pictures that `show` draws.
