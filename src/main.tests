@@ -371,6 +371,21 @@ test "a forgery has to fit the mosaic" with scenarios {
   })
 }
 
+// Returns this many different letters from beyond ASCII. The 125th crowds out the space.
+fn ideographs(count: Size) -> Text {
+  List.filled_by(count, i => "{Char.of(u32(0x4e00 + i)) else panic("it's a code point")}").join("")
+}
+
+test "a short forgery is refused if the alphabet has no space to pad it with" with scenarios {
+  with_mosaic(() => {
+    expect run_command("build m {ideographs(125)}").exit_code == 0
+    before = contents("m")
+    expect run_command("forge m 丁一 --percent 100 --seed 1")
+      == refused("this mosaic's alphabet has no space for padding, so the text needs 125 letters")
+    expect contents("m") == before
+  })
+}
+
 test "a picture shows the damage, and has colours only on a terminal" with scenarios {
   with_mosaic(() => {
     scratched = dotted_tiles(run_command("scratch m --seed 1").stdout)
