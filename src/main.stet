@@ -125,15 +125,33 @@ fn repaint(path: Path, settings: options.Repaint) {
   })
 }
 
-// The header is out of a vandal's reach, so a forgery has to keep to its length and its alphabet.
 fn forge(path: Path, text: Str, settings: options.Forge) {
+  // The tiles that it swaps in are from a forgery of the text, made for the file's own header.
+  claim before vandal.forge(_, _, _, forgery) {
+    last header.decode returned found
+      and any decode_text returned letters { is_forgery(forgery, found, letters) }
+  }
+
   letters = decode_text(system.raw_name_bytes(text))
   vandalise(path, settings.seed, (found, edit tiles, edit rng) => {
-    if letters.size > found.letter_count { fail too_few_letters(found) }
-    values = found.alphabet.spell(letters)
-      else fail Refusal { message: "the text has a letter that this mosaic's alphabet lacks" }
-    vandal.forge(edit tiles, edit rng, settings.percent, reed_muller.encode(values, found.degree))
+    vandal.forge(edit tiles, edit rng, settings.percent, encode_forgery(found, letters))
   })
+}
+
+// Whether these tiles, under this header, say the letters and then nothing but spaces.
+spec fn is_forgery(tiles: [u8], found: Header, letters: [Char]) -> Bool {
+  letters.size <= found.letter_count
+    and found.hides(tiles, letters + range_list(letters.size, found.letter_count).map(_ => ' '))
+}
+
+// The header is out of a vandal's reach, so a forgery has to keep to its length and its alphabet.
+fn encode_forgery(found: Header, letters: [Char]) -> List<u8> {
+  claim if succeeds { is_forgery(result, found, letters) }
+
+  if letters.size > found.letter_count { fail too_few_letters(found) }
+  values = found.alphabet.spell(letters)
+    else fail Refusal { message: "the text has a letter that this mosaic's alphabet lacks" }
+  reed_muller.encode(values, found.degree)
 }
 
 // Saves one act of vandalism, and shows which tiles it changed.
