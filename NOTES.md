@@ -29,5 +29,5 @@
 - A forgery can't be longer than the inscription, and spaces pad a shorter one. It can only use the
   mosaic's alphabet, which is ASCII and the inscription's own letters. An inscription with over 29
   different letters beyond ASCII crowds out some ASCII that it doesn't use, from the top down. If
-  that takes the space, the letter in its place does the padding.
+  that takes the space, a forgery has to be as long as the inscription.
 - A control character is printed by its number, as U+001B, though `read` keeps tabs and line feeds.

@@ -147,10 +147,19 @@ spec fn is_forgery(tiles: [u8], found: Header, letters: [Char]) -> Bool {
 // The header is out of a vandal's reach, so a forgery has to keep to its length and its alphabet.
 fn encode_forgery(found: Header, letters: [Char]) -> List<u8> {
   claim if succeeds { is_forgery(result, found, letters) }
+  claim succeeds
+    == (letters.size <= found.letter_count
+      and letters.all(letter => found.alphabet.letters.has(letter))
+      and (letters.size == found.letter_count or found.alphabet.letters.has(' ')))
 
   if letters.size > found.letter_count { fail too_few_letters(found) }
-  values = found.alphabet.spell(letters)
+  var values = found.alphabet.spell(letters)
     else fail Refusal { message: "the text has a letter that this mosaic's alphabet lacks" }
+  if values.size < found.letter_count {
+    space = found.alphabet.letters.find(' ') else fail no_padding(found)
+    values.grow_to(found.letter_count, space)
+  }
+
   reed_muller.encode(values, found.degree)
 }
 
@@ -317,6 +326,11 @@ fn too_long(degree: Degree) -> Refusal {
 
 fn too_few_letters(header: Header) -> Refusal {
   Refusal { message: "the inscription has only {header.letter_count.with_noun("letter")}" }
+}
+
+fn no_padding(header: Header) -> Refusal {
+  length = header.letter_count.with_noun("letter")
+  Refusal { message: "this mosaic's alphabet has no space for padding, so the text needs {length}" }
 }
 
 fn locate(header: Header, position: options.Position) -> Point {

@@ -386,6 +386,19 @@ test "a short forgery is refused if the alphabet has no space to pad it with" wi
   })
 }
 
+test "a forgery is accepted if there's a space to pad it, or it needs none" with scenarios {
+  (inscription, text, padding) = each(
+    (ideographs(124), Text("丁一"), 122),
+    (ideographs(156) + " ", Text("丁一"), 155),
+    (ideographs(125), "丁".repeat(125), 0),
+  )
+  with_mosaic(() => {
+    expect run_command("build m '{inscription}'").exit_code == 0
+    expect run_command("forge m {text} --percent 100 --seed 1").exit_code == 0
+    expect run_command("read m --lines 1").stdout.lines()[0] == text + " ".repeat(padding)
+  })
+}
+
 test "a picture shows the damage, and has colours only on a terminal" with scenarios {
   with_mosaic(() => {
     scratched = dotted_tiles(run_command("scratch m --seed 1").stdout)
