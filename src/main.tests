@@ -283,6 +283,17 @@ test "whatever fails during vandalism, it's done wholly or not at all" with scen
   with_mosaic(() => check_all_or_nothing("splash m --seed 1"))
 }
 
+test "a limit on the size of files isn't blamed on the mosaic" with scenarios {
+  command = each("scratch m", "build m Veni", "build fresh Veni")
+  with_mosaic(() => {
+    before = contents("m")
+    scenarios.main_host().edit_disk((edit disk) => disk.max_file_size = 4096)
+    expect run_command(command)
+      == refused("the mosaic can't be saved within this system's limit on the size of a file")
+    expect contents("m") == before and read_file_bytes("fresh") is none
+  })
+}
+
 test "two commands at once act as if one ran after the other" with scenarios {
   set_time_limit(120s)
   commands = [
