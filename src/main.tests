@@ -294,6 +294,28 @@ test "a limit on the size of files isn't blamed on the mosaic" with scenarios {
   })
 }
 
+type DiskTrouble = size_limit(u16) | free_space(u16) | failing_call(CallNumber) | denied
+type CallNumber = Int where 0 <= it < 40
+
+test "no trouble with the disk is reported as a flaw in a sound mosaic" (trouble: DiskTrouble)
+    with scenarios {
+  set_time_limit(120s)
+  with_mosaic(() => {
+    for command in ["ask m 1", "read m", "show m", "scratch m", "build m Veni", "build new Veni"] {
+      scenarios.main_host().edit_disk((edit disk) => match trouble {
+        :size_limit(bytes) => disk.max_file_size = bytes
+        :free_space(bytes) => disk.free_bytes = bytes
+        :failing_call(number) => disk.failing_calls = [number]
+        :denied => disk.denied = ["m", "new"]
+      })
+
+      result = run_command(command)
+      expect result.exit_code == if result.stderr.is_empty() { 0 } else { 2 }
+      for flaw in Flaw.all { expect not result.stderr.contains(flaw.message) }
+    }
+  })
+}
+
 test "two commands at once act as if one ran after the other" with scenarios {
   set_time_limit(120s)
   commands = [
