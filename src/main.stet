@@ -36,6 +36,8 @@ fn main() -> u8 {
     message = match e {
       Refusal(refusal) => refusal.message
       Flaw(flaw) => "the file {flaw.message}"
+      storage.OverSystemLimit(_) =>
+        "the mosaic can't be saved within this system's limit on the size of a file"
       io.Error(error) => "{error}"
     }
 

@@ -6,6 +6,9 @@ import ./plane { Point, tile_count }
 // An open mosaic, whose tiles stay on disk until they're asked for.
 pub type Reader { file: io.File, pub readonly header: Header }
 
+// The system won't let a file be as large as a mosaic is.
+pub type OverSystemLimit {}
+
 pub spec fn Reader.name(self) -> Str { @file.name }
 
 // Whether a file's contents are this header and then these tiles.
@@ -69,7 +72,7 @@ pub fn create(path: Path, new_header: Header, tiles: [u8]) {
     max_bytes: file_size,
     had => replacement(had else [], new_header, tiles),
   ) catch io.Error { reason: :too_large, .. } {
-    fail Flaw.too_large
+    fail_too_large(path)
   }
 }
 
@@ -93,7 +96,7 @@ pub fn change_tiles<E>(path: Path, deface: readonly fn(Header, edit [u8]) fails 
     changed = plane.points_where(point => after[offset(point)] != before[offset(point)])
     after
   }) catch io.Error { reason: :too_large, .. } {
-    fail Flaw.too_large
+    fail_too_large(path)
   }
 
   changed
@@ -113,6 +116,12 @@ fn defaced<E>(before: [u8], deface: readonly fn(Header, edit [u8]) fails E) -> L
   var after = copy before
   deface(found, edit after[header.size..])
   after
+}
+
+// An update is `too_large` if the file is too long to read, but also if the system refuses a write.
+fn fail_too_large(path: Path) -> never {
+  if io.stat(path) is some(found) and found.size > file_size { fail Flaw.too_large }
+  fail OverSystemLimit {}
 }
 
 fn offset(point: Point) -> Size { header.size + point.index() }
