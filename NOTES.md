@@ -19,7 +19,8 @@
 - `build` replaces an older mosaic or an empty file without asking, and refuses any other file. A
   mosaic that's damaged or cut short counts, if its first 8 bytes are intact. One that has been
   added to doesn't.
-- Text has to be UTF-8, and not empty. Standard input loses one final line ending.
+- Text has to be UTF-8, and not empty. Standard input loses one final line ending. A byte order mark
+  is kept, as the first letter.
 - Without `--degree`, the degree is 12, or the lowest above it that holds the text.
 - The header isn't part of the mosaic. If it's damaged, or the file's size has changed, the file is
   refused and not restored.

@@ -339,7 +339,14 @@ test "an untouched mosaic reads back as its text" (text: Text) with scenarios {
   with_mosaic(() => {
     expect run_command("build m", input: expected).exit_code == 0
     result = run_command("read m --lines 1")
-    expect result.exit_code == 0 and result.stdout.lines()[0] == expected
+    expect result.exit_code == 0 and result.stdout.cut('\n').0 == expected
+  })
+}
+
+test "a byte order mark is a letter like any other" with scenarios {
+  with_mosaic(() => {
+    expect run_command("build m", input: "\u{feff}.").exit_code == 0
+    expect run_command("read m").stdout.starts_with("\u{feff}.\n\nAnswered 2 of 2 letters.")
   })
 }
 
