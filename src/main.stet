@@ -31,6 +31,15 @@ fn main() -> u8 {
   // A file is only ever written in these two places.
   claim never uses files except [files.read, storage.create, storage.change_tiles]
 
+  // It runs the command that was parsed, and exits with that command's code.
+  claim run called or cli.read<Command> failed _
+  claim before run(command) {
+    last cli.read<Command> returned parsed and identical(parsed, command)
+  }
+
+  claim every run returned code { result == code }
+  claim if run failed _ { result == 2 }
+
   command = cli.read<Command>("mosaic") catch e { return cli.report(e) }
   run(command) catch e {
     message = match e {
@@ -46,6 +55,29 @@ fn main() -> u8 {
 }
 
 fn run(command: Command) -> u8 {
+  // Looking at a mosaic changes no file.
+  claim if command is :show(_) | :ask(_, _, _) | :read(_, _) {
+    storage.create never called and storage.change_tiles never called
+  }
+
+  claim if succeeds and command is :ask(_, _, _) | :read(_, _) { has_cautioned() }
+
+  // What's proved of these three holds of the commands, down to their exit codes.
+  claim if succeeds {
+    match command {
+      :build(file, text, settings) => any build(path, given, with_settings) returned _ {
+        path == file.path() and given == text and with_settings == settings
+      }
+      :ask(file, position, settings) => any ask(path, asked, with_settings) returned code {
+        path == file.path() and asked == position and with_settings == settings and code == result
+      }
+      :read(file, settings) => any read_all(path, with_settings) returned code {
+        path == file.path() and with_settings == settings and code == result
+      }
+      else => true
+    }
+  }
+
   match command {
     :build(file, text, settings) => build(file.path(), text, settings)
     :show(file) => show(file.path())
@@ -191,7 +223,7 @@ fn ask(path: Path, position: options.Position, settings: options.Ask) -> u8 {
   claim if succeeds {
     any recovery.query_file returned inspections {
       if restorer.answer(inspections) is none {
-        result == exit_declined and has_concluded(report.no_answer_sentence(settings.lines))
+        result == 1 and has_concluded(report.no_answer_sentence(settings.lines))
       } else {
         result == 0
       }
@@ -276,7 +308,7 @@ fn read_all(path: Path, settings: options.Read) -> u8 {
             and (every index, answer in answers {
               original.is_recovered(index, answer, settings.lines)
             })
-            and result == (if answers.any(answer => answer is none) { exit_declined } else { 0 })
+            and result == (if answers.any(answer => answer is none) { 1 } else { 0 })
             and last Console.print(printed) returned _
             and report.spells_out(printed, original.header, answers)
         })

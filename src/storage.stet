@@ -43,6 +43,7 @@ pub fn open(path: Path) -> Reader {
 }
 
 pub fn Reader.tile(self, point: Point) -> u8 {
+  claim never uses files except [files.read]
   claim every contents: List<u8> {
     if io.holds(@name(), contents) and contents.size == file_size {
       fails io.Error or (succeeds and result == contents[offset(point)])
