@@ -216,7 +216,7 @@ fn vandalise<E>(
 fn ask(path: Path, position: options.Position, settings: options.Ask) -> u8 {
   // It reads the header, and then only the tiles that one survey asks for.
   claim restorer.survey.calls.size <= 1
-  claim never uses files except [storage.open, storage.Reader.tile]
+  claim never uses files except [storage.open, recovery.query_file]
   claim if succeeds { has_cautioned() }
 
   // Whatever the lines hold, it gives an answer only if they have a majority.

@@ -78,9 +78,13 @@ pub fn query_file(
   point: Point,
   count: LineCount,
 ) -> List<Inspection> {
+  claim never panics
   claim if succeeds {
     result.size == count and is_survey(result, point, mosaic.header.degree)
   }
+
+  claim never uses files except [Reader.tile]
+  claim if succeeds { Reader.tile.calls.size == 156 * count }
 
   // These two carry what the file holds through the closure, for the last claim.
   claim every tiles: List<u8> {

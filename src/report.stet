@@ -152,10 +152,14 @@ fn verdict(header: Header, inspections: [Inspection]) -> Text {
 }
 
 pub fn answer_sentence(letter: Char, votes: Size, lines: Size) -> Text {
+  claim if not letter.is_unsafe_to_print() { result.starts_with("Answer: '{letter}'") }
+
   "Answer: {letter_name(letter)}, by {votes} of {lines.with_noun("line")}."
 }
 
 pub fn no_answer_sentence(lines: Size) -> Text {
+  claim result.starts_with("No answer")
+
   "No answer: no letter has a majority of the {lines.with_noun("line")}."
 }
 

@@ -68,32 +68,35 @@ pub fn Reader.all_tiles(self) -> List<u8> {
 pub fn create(path: Path, new_header: Header, tiles: [u8]) {
   require tiles.size == tile_count
 
-  io.update(
-    path,
-    max_bytes: file_size,
-    had => replacement(had else [], new_header, tiles),
-  ) catch io.Error { reason: :too_large, .. } {
+  claim never uses files except [files.read, io.update]
+  claim before io.update(to, _, _, _) { to == path and not io.update called }
+  claim if succeeds { io.update returned _ }
+
+  io.update(path, max_bytes: file_size, had => {
+    claim succeeds == ((had else []).is_empty() or (had else []).starts_with("MOSAIC1\n"))
+    claim if succeeds and tiles.size == tile_count { is_file_of(result, new_header, tiles) }
+
+    before = had else []
+    if not before.is_empty() and not before.starts_with(header.signature) { fail Flaw.not_a_mosaic }
+    concat([new_header.encode(), tiles])
+  }) catch io.Error { reason: :too_large, .. } {
     fail_too_large(path)
   }
 }
 
-// Returns the contents of a new mosaic, unless they'd take the place of something else.
-fn replacement(had: [u8], new_header: Header, tiles: [u8]) -> List<u8> {
-  require tiles.size == tile_count
-
-  claim succeeds == (had.is_empty() or had.starts_with("MOSAIC1\n"))
-  claim if succeeds { is_file_of(result, new_header, tiles) }
-
-  if not had.is_empty() and not had.starts_with(header.signature) { fail Flaw.not_a_mosaic }
-  concat([new_header.encode(), tiles])
-}
-
 // Lets `deface` edit a mosaic's tiles but not its header, and returns the points that it changed.
 pub fn change_tiles<E>(path: Path, deface: readonly fn(Header, edit [u8]) fails E) -> List<Point> {
+  claim never uses files except [files.read, io.update]
+  claim before io.update(to, _, _, _) { to == path and not io.update called }
+
   var changed = List<Point>()
   io.update(path, max_bytes: file_size, had => {
+    claim if succeeds { had is some(contents) and is_same_mosaic(contents, result) }
+
     before = had else fail io.error(path, :missing)
-    after = defaced(before, deface)
+    found = header.decode(before, before.size)
+    var after = copy before
+    deface(found, edit after[header.size..])
     changed = plane.points_where(point => after[offset(point)] != before[offset(point)])
     after
   }) catch io.Error { reason: :too_large, .. } {
@@ -103,20 +106,12 @@ pub fn change_tiles<E>(path: Path, deface: readonly fn(Header, edit [u8]) fails 
   changed
 }
 
-// Returns a mosaic's contents once `deface` has been at its tiles, and refuses any other contents.
-fn defaced<E>(before: [u8], deface: readonly fn(Header, edit [u8]) fails E) -> List<u8> {
-  claim if succeeds {
-    before.size == file_size and any found: Header { found.is_start_of(before) }
-  }
-
-  claim if succeeds {
-    result.size == before.size and result[..header.size] == before[..header.size]
-  }
-
-  found = header.decode(before, before.size)
-  var after = copy before
-  deface(found, edit after[header.size..])
-  after
+// Whether the file was a mosaic, and still has the same header and size.
+spec fn is_same_mosaic(before: [u8], after: [u8]) -> Bool {
+  before.size == file_size
+    and (any found: Header { found.is_start_of(before) })
+    and after.size == before.size
+    and after[..header.size] == before[..header.size]
 }
 
 // An update is `too_large` if the file is too long to read, but also if the system refuses a write.
