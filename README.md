@@ -38,7 +38,8 @@ More random damage would make the restorer decline. Cunning damage fools it, so 
 | `read FILE` | Asks for every letter in turn, and puts ░ for those with no majority. |
 
 Each has `--help`. A random command prints its seed, and `--seed` repeats it. The exit code is 1 if
-the restorer declines a letter, and 2 for a bad request or file.
+the restorer declines a letter, and 2 for a bad request or file, or a save that fails. It's 101 if
+the output can't be written, and by then any change to the mosaic has been saved.
 
 ## How it works
 
@@ -76,30 +77,33 @@ text, degree and choice of lines, and for any damage to the tiles.
   line only votes for a polynomial that it's within the limit of is checked on every call.
 - **The lines.** A query has as many lines as were asked for. They start at the letter's point,
   share no other tile, and hold the tiles that the file has there. It asks for 156 tiles for each
-  line and none that's off them, which is under a tenth of the mosaic.
+  line and none that's off them, which is under a tenth of the mosaic. `ask` fetches just that many
+  from the file, but `read` loads the whole mosaic for its queries.
 - **The caution** ends the last thing that `ask` or `read` prints, unless it fails with an error.
+- **Forgeries.** `forge` takes its tiles from a mosaic that says its text, and then only spaces.
 - **Other files.** `show`, `ask` and `read` change no file, and the other commands write only
-  through two functions. The contents that those work out replace only an empty file or one that
-  starts as a mosaic does, and after vandalism they have the same header and size.
+  through two functions. The contents that those hand over to be saved replace only an empty file
+  or one whose first 8 bytes are a mosaic's, and after vandalism they have the same header and size.
 - **No crashes** in the encoder, the reader of a header, a query or the making of its report.
 
 The proofs about `ask` and `read` take it that the file has the header and the size that it was
 built with, that it doesn't change while it's read, and that reading it doesn't fail. They start
 once the command line is parsed, and stop at the text that's passed on to be printed.
 
-The claims are on `build`, `ask` and `read_all` in src/main.stet, in terms that src/recovery.stet
-defines. The algebra is in src/proofs/.
+The main claims are on `build`, `ask` and `read_all` in src/main.stet, in terms that
+src/recovery.stet defines. The algebra is in src/proofs/.
 
 ## What's only tested
 
 - Parsing the command line, taking the text from it or from standard input, and choosing the degree.
   So is that `build` accepts every text that fits.
 - Saving: that the contents reach the file, that a crash leaves the old mosaic or the new one, and
-  that commands that run at once take turns.
+  that commands that run at once take turns. So is that a disk's failure isn't blamed on the mosaic.
 - That the lines are random, and that a seed repeats them.
-- That the tiles that a query asks for are all that `ask` reads, besides the header. A script checks
-  that against the kernel's count.
-- The wording of the verdict and the caution, and how a control character is named.
+- That opening a mosaic reads only its header, and fetching a tile only that tile. A script checks
+  what `ask` reads against the kernel's count.
+- The wording of the caution, the verdict's count of votes, the mark for a gap, and how a control
+  character is named.
 - The rest of a report: each line's direction, damage and vote, which are compared with a plain
   model, and that the tiles shown are the ones that it depends on.
 - Vandalism follows its options, and changes just the tiles that it shows.
