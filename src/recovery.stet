@@ -83,8 +83,10 @@ pub fn query_file(
     result.size == count and is_survey(result, point, mosaic.header.degree)
   }
 
+  // It fetches one tile for each that the survey looks at, and reads nothing else.
   claim never uses files except [Reader.tile]
-  claim if succeeds { Reader.tile.calls.size == 156 * count }
+  claim if succeeds { Reader.tile.calls.size == restorer.look.calls.size }
+  claim if succeeds { restorer.look.calls.size == 156 * count }
 
   // These two carry what the file holds through the closure, for the last claim.
   claim every tiles: List<u8> {
