@@ -564,6 +564,7 @@ test "the caution's wording" {
 // Expects a command to leave the file as `act` does, with the random numbers of seed 1.
 fn expect_act(command: Str, act: fn(edit [u8], edit random.Rng)) {
   var expected = contents("m"), rng = random.new(1)
+  expect expected.size == header.file_size
   act(edit expected[header.size..], edit rng)
   expect run_command("{command} --seed 1").exit_code == 0
   expect contents("m") == expected
@@ -607,6 +608,7 @@ test "repainting and forging take the share that was asked for" with scenarios {
     expect run_command("build f 'Carpe noct' --degree 5").exit_code == 0
     expect run_command("build m 'Carpe diem' --degree 5").exit_code == 0
     forgery = contents("f")
+    expect forgery.size == header.file_size
     expect_act("repaint m {flags}", (edit tiles, edit rng) => {
       vandal.repaint(edit tiles, edit rng, repainted)
     })
