@@ -1,4 +1,5 @@
 // These tests run the real main on a simulated machine.
+import file_details
 import server/scenarios {
   CommandResult, check_all_or_nothing, check_concurrent, read_file, read_file_bytes, run_command,
   write_file,
@@ -15,6 +16,10 @@ fn with_mosaic(scene: fn()) {
 fn refused(message: Str) -> CommandResult {
   CommandResult { exit_code: 2, stderr: "mosaic: {message}\n" }
 }
+
+const wont_replace =
+  "build won't replace the file, which isn't a mosaic of the exact size with an undamaged header: "
+    + "you can remove it or choose another name"
 
 fn contents(path: Str) -> List<u8> { read_file_bytes(path) else panic("{path} is missing") }
 
@@ -101,6 +106,55 @@ test "a file that isn't a mosaic is neither read nor replaced" with scenarios {
     expect run_command("build notes a") == refused("the file isn't a mosaic")
     expect run_command("build large a") == refused("the file is too large to be a mosaic")
     expect read_file("notes") == "precious" and contents("large").size == 30_000
+  })
+}
+
+test "a build keeps notes, even if they begin like a mosaic" with scenarios {
+  notes = each(
+    Text("MOSAIC1\nLesson plan: repaint 40%, then read.\n"),
+    ("MOSAIC1\n" + "Repaint it, and then read it.\n".repeat(900)).first_bytes(25_291) + "\n",
+    Text("MOSAIC1\n"),
+    Text("Chalk\nPaint\n"),
+  )
+  with_mosaic(() => {
+    write_file("notes", notes)
+    expect run_command("build notes 'Carpe diem'") == refused(wont_replace)
+    expect run_command("build notes", input: "Carpe diem\n") == refused(wont_replace)
+    reading = run_command("read notes --seed 1")
+    expect reading.exit_code == 2 and reading.stdout.is_empty()
+    expect read_file("notes") == notes
+  })
+}
+
+test "a build fills an empty file, and replaces a mosaic that's all repainted" with scenarios {
+  size_line = "letters in 24,649 tiles.\nAt degree 12, a line can correct 71 of its 156 tiles.\n"
+  with_mosaic(() => {
+    write_file("wall", "")
+    expect run_command("build wall 'Carpe diem'") == CommandResult { stdout: "Hid 10 {size_line}" }
+    expect run_command("repaint wall --percent 100 --seed 1").exit_code == 0
+    expect run_command("build wall Ave") == CommandResult { stdout: "Hid 3 {size_line}" }
+    expect run_command("read wall --seed 1")
+      == CommandResult { stdout: "Ave\n\nAnswered 3 of 3 letters. Seed 1.\n{report.caution}\n" }
+  })
+}
+
+test "a build names a folder or a write-protected file as such, whatever it holds" with scenarios {
+  with_mosaic(() => {
+    write_file("folder/notes", "precious")
+    expect run_command("build folder Veni") == refused("\"folder\": it's a folder")
+
+    write_file("large", contents("m") + [0])
+    for name in ["m", "notes", "large"] {
+      before = contents(name)
+      scenarios.main_host().edit_disk((edit disk) => {
+        with Fs, Disk, FileInfo, FileControl = edit disk {
+          file_details.chmod("./{name}", 0o444) catch e { panic("{e}") }
+        }
+      })
+
+      expect run_command("build {name} Veni") == refused("\"{name}\": access is denied")
+      expect contents(name) == before
+    }
   })
 }
 
