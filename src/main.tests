@@ -333,6 +333,70 @@ test "vandalism leaves alone whatever isn't a sound mosaic file" with scenarios 
   })
 }
 
+// Something that can happen to a mosaic's file.
+type Mishap =
+  | header_byte(at: HeaderSize, flipped: u8)
+  | tile_run(from: FileSize, to: FileSize, value: u8)
+  | cut_short(size: FileSize)
+  | added_to(List<u8>)
+  | written_over(from: HeaderSize, text: Text)
+
+type HeaderSize = Int where 0 <= it <= 643  // As a position, that reaches the first tile too.
+type FileSize = Int where 0 <= it <= 25_292
+
+fn Mishap.befall(self, whole: [u8]) -> List<u8> {
+  var bytes = copy whole
+  match self {
+    :header_byte(at, flipped) => bytes[at] ^= flipped
+    :tile_run(from, to, value) => for at in max(from, 643)..to { bytes[at] = value }
+    :cut_short(size) => bytes.truncate(size)
+    :added_to(extra) => bytes.extend(extra)
+    :written_over(from, text) => bytes = concat([whole[..from], text])
+  }
+
+  bytes
+}
+
+// Returns every file on the machine, hidden or not.
+fn all_files() -> Map<Text, List<u8>> {
+  var files = Map<Text, List<u8>>()
+  scenarios.main_host().edit_disk((edit disk) => files = disk.files)
+  files
+}
+
+test "every command takes the same files for mosaics, and keeps the rest" (mishap: Mishap)
+    with scenarios {
+  set_time_limit(120s)
+  with_mosaic(() => {
+    built = run_command("build fresh Veni")
+    whole = contents("m")
+    expect whole.size == 25_292
+    bytes = mishap.befall(whole)
+    is_mosaic = bytes.size == whole.size and bytes[..643] == whole[..643]
+
+    for command in Act.all.map(act => act.arguments) + ["show m", "ask m 1", "read m --lines 1"] {
+      write_file("m", bytes)
+      before = all_files()
+      result = run_command(command)
+      if is_mosaic {
+        expect result.stderr.is_empty()
+      } else {
+        expect result.exit_code == 2 and result.stdout.is_empty() and all_files() == before
+      }
+    }
+
+    write_file("m", bytes)
+    before = all_files()
+    result = run_command("build m Veni")
+    if is_mosaic or bytes.is_empty() {
+      expect result == built and contents("m") == contents("fresh")
+    } else {
+      expect all_files() == before
+      expect result == refused(wont_replace)
+    }
+  })
+}
+
 test "whatever fails during vandalism, it's done wholly or not at all" with scenarios {
   with_mosaic(() => check_all_or_nothing("splash m --seed 1"))
 }

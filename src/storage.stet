@@ -16,6 +16,11 @@ pub spec fn is_file_of(contents: [u8], found: Header, tiles: [u8]) -> Bool {
   contents.size == file_size and found.is_start_of(contents) and contents[header.size..] == tiles
 }
 
+// Whether a file has a mosaic's exact size and an undamaged header, whatever its tiles hold.
+spec fn is_mosaic(contents: [u8]) -> Bool {
+  contents.size == file_size and any found: Header { found.is_start_of(contents) }
+}
+
 pub fn open(path: Path) -> Reader {
   claim never uses files except [files.read]
   claim every contents: List<u8> {
@@ -73,7 +78,14 @@ pub fn create(path: Path, new_header: Header, tiles: [u8]) {
   claim if succeeds { io.update returned _ }
 
   io.update(path, max_bytes: file_size, had => {
-    claim succeeds == ((had else []).is_empty() or (had else []).starts_with("MOSAIC1\n"))
+    // Nobody's work is lost.
+    claim if succeeds and had is some(contents) { contents.is_empty() or is_mosaic(contents) }
+
+    // Nothing else is refused, so no damage to the tiles stands in the way.
+    claim if fails {
+      had is some(contents) and not contents.is_empty() and not is_mosaic(contents)
+    }
+
     claim if succeeds and tiles.size == tile_count { is_file_of(result, new_header, tiles) }
 
     before = had else []
@@ -108,10 +120,7 @@ pub fn change_tiles<E>(path: Path, deface: readonly fn(Header, edit [u8]) fails 
 
 // Whether the file was a mosaic, and still has the same header and size.
 spec fn is_same_mosaic(before: [u8], after: [u8]) -> Bool {
-  before.size == file_size
-    and (any found: Header { found.is_start_of(before) })
-    and after.size == before.size
-    and after[..header.size] == before[..header.size]
+  is_mosaic(before) and after.size == before.size and after[..header.size] == before[..header.size]
 }
 
 // An update is `too_large` if the file is too long to read, but also if the system refuses a write.
