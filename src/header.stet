@@ -15,7 +15,7 @@ import ./plane { tile_count }
 import ./polynomial { item }
 import ./reed_muller { Degree, capacity, has_degree, letter_point }
 
-pub const signature = "MOSAIC1\n"
+const signature = "MOSAIC1\n"
 
 const degree_at = 8
 const letter_count_at = degree_at + 1
@@ -66,7 +66,8 @@ pub fn Header.encode(self) -> List<u8> {
   bytes
 }
 
-// Reads the header from the first bytes of a file that has `total_size` bytes in all.
+// Reads the header from the first bytes of a file that has `total_size` bytes in all. This is every
+// command's test of what a mosaic is.
 pub fn decode(bytes: [u8], total_size: Size) -> Header fails Flaw {
   claim never panics
   claim every written: Header {

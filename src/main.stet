@@ -45,6 +45,9 @@ fn main() -> u8 {
     message = match e {
       Refusal(refusal) => refusal.message
       Flaw(flaw) => "the file {flaw.message}"
+      storage.WontReplace(_) =>
+        "build won't replace the file, which isn't a mosaic of the exact size with an undamaged "
+          + "header: you can remove it or choose another name"
       storage.OverSystemLimit(_) =>
         "the mosaic can't be saved within this system's limit on the size of a file"
       io.Error(error) => "{error}"

@@ -103,8 +103,8 @@ test "a file that isn't a mosaic is neither read nor replaced" with scenarios {
   with_mosaic(() => {
     write_file("large", "a".repeat(30_000))
     expect run_command("ask notes 1") == refused("the file isn't a mosaic")
-    expect run_command("build notes a") == refused("the file isn't a mosaic")
-    expect run_command("build large a") == refused("the file is too large to be a mosaic")
+    expect run_command("build notes a") == refused(wont_replace)
+    expect run_command("build large a") == refused(wont_replace)
     expect read_file("notes") == "precious" and contents("large").size == 30_000
   })
 }
@@ -158,16 +158,21 @@ test "a build names a folder or a write-protected file as such, whatever it hold
   })
 }
 
-test "a build replaces an empty file, and a mosaic that's damaged or cut short" with scenarios {
-  is_wrecked = each(false, true)
+test "a build replaces a mosaic with damaged tiles, but not one that's cut or has a damaged header"
+    with scenarios {
+  wrecked_from = each(8, 642, 643, header.file_size)
   with_mosaic(() => {
     built = run_command("build fresh Veni")
     whole = contents("m")
     for size in [0, 8, 9, 642, 643, 1000, whole.size - 1, whole.size] {
       var bytes = copy whole[..size]
-      if is_wrecked and size > 8 { bytes[8..].fill(255) }
+      if wrecked_from < size { bytes[wrecked_from..].fill(255) }
       write_file("m", bytes)
-      expect run_command("build m Veni") == built and contents("m") == contents("fresh")
+      if size == 0 or (size == whole.size and wrecked_from >= 643) {
+        expect run_command("build m Veni") == built and contents("m") == contents("fresh")
+      } else {
+        expect run_command("build m Veni") == refused(wont_replace) and contents("m") == bytes
+      }
     }
   })
 }
@@ -175,15 +180,15 @@ test "a build replaces an empty file, and a mosaic that's damaged or cut short" 
 test "a build keeps a file that's only nearly a mosaic" with scenarios {
   with_mosaic(() => {
     whole = contents("m")
-    for (bytes, message) in [
-      (copy whole[..7], "the file isn't a mosaic"),
-      (copy whole[1..], "the file isn't a mosaic"),
-      (whole.replace("MOSAIC1", "MOSAIC2"), "the file isn't a mosaic"),
-      (copy "\n".bytes, "the file isn't a mosaic"),
-      (whole + [0], "the file is too large to be a mosaic"),
+    for bytes in [
+      copy whole[..7],
+      copy whole[1..],
+      whole.replace("MOSAIC1", "MOSAIC2"),
+      copy "\n".bytes,
+      whole + [0],
     ] {
       write_file("m", bytes)
-      expect run_command("build m Veni") == refused(message) and contents("m") == bytes
+      expect run_command("build m Veni") == refused(wont_replace) and contents("m") == bytes
     }
   })
 }
@@ -429,6 +434,7 @@ test "no trouble with the disk is reported as a flaw in a sound mosaic" (trouble
 
       result = run_command(command)
       expect result.exit_code == if result.stderr.is_empty() { 0 } else { 2 }
+      expect result != refused(wont_replace)
       for flaw in Flaw.all { expect not result.stderr.contains(flaw.message) }
     }
   })

@@ -9,6 +9,9 @@ pub type Reader { file: io.File, pub readonly header: Header }
 // The system won't let a file be as large as a mosaic is.
 pub type OverSystemLimit {}
 
+// The file has something in it, and isn't a mosaic, so it may be somebody's work.
+pub type WontReplace {}
+
 pub spec fn Reader.name(self) -> Str { @file.name }
 
 // Whether a file's contents are this header and then these tiles.
@@ -69,7 +72,7 @@ pub fn Reader.all_tiles(self) -> List<u8> {
   @file.read_exact(header.size, tile_count) else fail Flaw.wrong_size
 }
 
-// Saves a new mosaic. It may replace an older one, however damaged, but no other contents.
+// Saves a new mosaic. It may replace an older one, whatever its tiles hold, but no other contents.
 pub fn create(path: Path, new_header: Header, tiles: [u8]) {
   require tiles.size == tile_count
 
@@ -88,11 +91,13 @@ pub fn create(path: Path, new_header: Header, tiles: [u8]) {
 
     claim if succeeds and tiles.size == tile_count { is_file_of(result, new_header, tiles) }
 
-    before = had else []
-    if not before.is_empty() and not before.starts_with(header.signature) { fail Flaw.not_a_mosaic }
+    if had is some(before) and not before.is_empty() {
+      _ = header.decode(before, before.size) catch Flaw(_) { fail WontReplace {} }
+    }
+
     concat([new_header.encode(), tiles])
   }) catch io.Error { reason: :too_large, .. } {
-    fail_too_large(path)
+    fail_too_large(path, WontReplace {})
   }
 }
 
@@ -112,7 +117,7 @@ pub fn change_tiles<E>(path: Path, deface: readonly fn(Header, edit [u8]) fails 
     changed = plane.points_where(point => after[offset(point)] != before[offset(point)])
     after
   }) catch io.Error { reason: :too_large, .. } {
-    fail_too_large(path)
+    fail_too_large(path, Flaw.too_large)
   }
 
   changed
@@ -124,8 +129,9 @@ spec fn is_same_mosaic(before: [u8], after: [u8]) -> Bool {
 }
 
 // An update is `too_large` if the file is too long to read, but also if the system refuses a write.
-fn fail_too_large(path: Path) -> never {
-  if io.stat(path) is some(found) and found.size > file_size { fail Flaw.too_large }
+fn fail_too_large<E>(path: Path, take if_too_long: E) -> never
+    fails E | OverSystemLimit | io.Error {
+  if io.stat(path) is some(found) and found.size > file_size { fail if_too_long }
   fail OverSystemLimit {}
 }
 

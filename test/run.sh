@@ -25,6 +25,18 @@ expect_text out "Answer: 'd', by 7 of 7 lines."
 expect_exit 2 "$PROGRAM" build wall "$(printf 'a\377')"
 expect_text err "isn't UTF-8"
 
+# A refused build leaves a real folder as it was.
+mkdir kept
+printf 'MOSAIC1\nLesson plan\n' > kept/notes
+{ cat wall; echo; } > kept/added
+cp -R kept before
+for name in notes added; do
+  expect_exit 2 "$PROGRAM" build "kept/$name" 'Carpe diem'
+  expect_text err "won't replace"
+  test ! -s out
+  diff -r before kept
+done
+
 expect_exit 2 "$PROGRAM" ask missing 1
 expect_text err 'no such file or folder'
 
