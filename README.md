@@ -41,6 +41,11 @@ Each has `--help`. A random command prints its seed, and `--seed` repeats it. Th
 the restorer declines a letter, and 2 for a bad request or file, or a save that fails. It's 101 if
 the output can't be written, and by then any change to the mosaic has been saved.
 
+To every command, a mosaic is a file that has a mosaic's exact size, 25,292 bytes, and an undamaged
+header, whatever its tiles hold. `build` makes a new file, fills an empty one or replaces a mosaic,
+without asking, and refuses any other file. So it won't replace a mosaic that's been cut short or
+added to, or has a damaged header. Remove that by hand, or choose another name.
+
 ## How it works
 
 The field is the integers modulo 157, so the mosaic is 157 by 157, and a map with a Braille dot for
@@ -82,8 +87,10 @@ text, degree and choice of lines, and for any damage to the tiles.
 - **The caution** ends the last thing that `ask` or `read` prints, unless it fails with an error.
 - **Forgeries.** `forge` takes its tiles from a mosaic that says its text, and then only spaces.
 - **Other files.** `show`, `ask` and `read` change no file, and the other commands write only
-  through two functions. The contents that those hand over to be saved replace only an empty file
-  or one whose first 8 bytes are a mosaic's, and after vandalism they have the same header and size.
+  through two functions. If the file that those are given has something in it, they hand over new
+  contents to be saved only if it has a mosaic's exact size and an undamaged header. After vandalism
+  it has the same header and size. Once `build` has read a mosaic, it hands over the new one,
+  whatever the old tiles hold.
 - **No crashes** in the encoder, the reader of a header, a query or the making of its report.
 
 The proofs about `ask` and `read` take it that the file has the header and the size that it was
@@ -99,6 +106,8 @@ src/recovery.stet defines. The algebra is in src/proofs/.
   So is that `build` accepts every text that fits.
 - Saving: that the contents reach the file, that a crash leaves the old mosaic or the new one, and
   that commands that run at once take turns. So is that a disk's failure isn't blamed on the mosaic.
+- That `build` reads the whole of an older mosaic, and the rest of a refusal: its wording, that it
+  prints nothing else, and that it leaves no other file behind.
 - That the lines are random, and that a seed repeats them.
 - That opening a mosaic reads only its header, and fetching a tile only that tile. A script checks
   what `ask` reads against the kernel's count.
