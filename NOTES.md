@@ -13,6 +13,11 @@ None.
 7. No command changes a file that has something in it, unless that file has a mosaic's exact size
    and an undamaged header.
 8. No damage to a mosaic's tiles stops `build` from replacing it.
+9. In each pass of `restore`, a tile changes only to a value that more than half of its lines vote
+   for. If most of its lines are within their limit, it ends that pass as it was built.
+10. `restore` calls a result whole exactly when all its tiles are the values of one polynomial in x
+    and y, whose total degree is at most the mosaic's.
+11. A dry run changes no file, and reports just what the same seed would really do.
 
 ## Other rules
 - When `build` refuses a file that isn't a mosaic, it exits with 2, prints nothing on standard
@@ -21,7 +26,7 @@ None.
   system's limit on a file's size have messages of their own.
 - A letter is one Unicode code point, so a combining accent is a letter of its own.
 - A majority is more than half of the lines drawn, counting those that have no vote.
-- Only `ask` is bound to read a small fraction of the tiles. `read` loads them all.
+- Only `ask` is bound to read a small fraction of the tiles. `read` and `restore` load them all.
 - Text has to be UTF-8, and not empty. Standard input loses one final line ending. A byte order mark
   is kept, as the first letter.
 - Without `--degree`, the degree is 12, or the lowest above it that holds the text.
@@ -29,7 +34,8 @@ None.
   refused and not restored.
 - The mosaic isn't a cipher: each letter is the tile at its point, and the header gives the text's
   length, and lists its letters from U+009D up.
-- A tile whose byte is 157 or more is simply a wrong tile. `show` draws it in black.
+- A tile whose byte is 157 or more is simply a wrong tile. `show` draws it in black, and a mosaic
+  that has one isn't whole.
 - Chalk and paint are ordinary values, with no colours of their own, since the restorer mustn't be
   able to tell damage by its value. So `show` may draw an untouched tile as chalk or paint.
 - A forgery can't be longer than the inscription, and spaces pad a shorter one. It can only use the
@@ -41,3 +47,13 @@ None.
   those from an inscription's own.
 - A command that changes a mosaic saves a new file under its name, so another hard link to it keeps
   the old tiles. A symbolic link is followed.
+- All of a pass's votes are on the tiles as they stood when it began. A tile with no majority keeps
+  its byte, and counts as having none even if it's undamaged.
+- `restore` makes at least one pass, and stops after one that leaves the mosaic whole or changes
+  nothing. Its map and total cover the tiles that end up different, each once.
+- `restore` saves once, whole or not, and other commands that change the file wait until it has. If
+  no tile ends up different, the file isn't replaced, but it still has to be writable.
+- A dry run doesn't wait for its turn, and doesn't find out whether a save would fail. It refuses a
+  file that isn't a mosaic in the same words as a real run.
+- The lines of a pass depend on the seed and the pass's number. So `--passes 1`, run again with the
+  same seed, draws the first pass's lines again, and not the second's.
