@@ -13,10 +13,21 @@ Point is Shown {
 // Returns the place of this point's tile, when the tiles are listed row by row.
 pub fn Point.index(self) -> Size { @y * order + @x }
 
+pub fn point_at(index: Size) -> Point {
+  require index < tile_count
+
+  Point { x: index % order, y: index / order }
+}
+
 pub fn points_where(is_wanted: fn(Point) -> Bool) -> List<Point> {
-  List
-    .filled_by(tile_count, index => Point { x: index % order, y: index / order })
-    .filter(is_wanted)
+  List.filled_by(tile_count, index => point_at(index)).filter(is_wanted)
+}
+
+// Returns the points at which two mosaics have different tiles.
+pub fn differences(before: [u8], after: [u8]) -> List<Point> {
+  require before.size == tile_count, after.size == tile_count
+
+  points_where(point => before[point.index()] != after[point.index()])
 }
 
 // Every point is on a line of each slope. The slope `order` stands for a vertical line.

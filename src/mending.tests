@@ -1,0 +1,69 @@
+import ./reed_muller { encode }
+import ./vandal
+
+fn repainted(clean: [u8], percent: vandal.Percent) -> List<u8> {
+  var tiles = copy clean, rng = random.new(1)
+  vandal.repaint(edit tiles, edit rng, percent)
+  tiles
+}
+
+// A plain model of a pass. It has the clean tiles too, so it just counts each line's damage. It
+// takes a line that's over its limit to have no vote, which is so after random damage.
+fn plain_pass(plan: Plan, number: Size, clean: [u8], before: [u8]) -> Pass {
+  var pass = Pass { tiles: copy before, changed: 0, undecided: 0 }
+  slopes = List.filled_by(158, slope => slope)
+  for at in 0..157 * 157 {
+    var rng = random.stream(plan.seed, number * 157 * 157 + at)
+    votes = rng.sample(slopes, plan.lines).count(slope => {
+      (right, down) = if slope == 157 { (0, 1) } else { (1, slope) }
+      var damage = 0
+      for steps in 1..157 {
+        other = (at / 157 + steps * down) % 157 * 157 + (at + steps * right) % 157
+        damage += Int(before[other] != clean[other])
+      }
+
+      damage <= (155 - plan.degree) / 2
+    })
+
+    if 2 * votes <= plan.lines {
+      pass.undecided += 1
+    } else if before[at] != clean[at] {
+      pass.tiles[at] = clean[at]
+      pass.changed += 1
+    }
+  }
+
+  pass
+}
+
+test "near the limit, a pass mends just the tiles that the plain model does" {
+  set_time_limit(120s)
+  (degree, percent, lines, number) = each((12, 45, 1, 0), (78, 24, 2, 19), (78, 25, 3, 1))
+  plan = Plan { degree, lines, passes: 20, seed: -7 }
+  clean = encode([1, 2, 3], degree)
+  var before = repainted(clean, percent)
+
+  // Half of the wrong tiles are outside the field, and those without a majority have to stay so.
+  for at in 0..tile_count by 2 {
+    if before[at] != clean[at] { before[at] = u8(157 + at % 99) }
+  }
+
+  pass = plan.pass(number, before)
+  expect pass == plain_pass(plan, number, clean, before)
+  expect pass.changed > 1000 and pass.undecided > 1000 and pass.tiles.any(tile => tile >= 157)
+}
+
+test "each tile has its own lines, and new ones in each pass and for each seed" {
+  tiles = encode([], 78)
+  var seen = Set<List<Int>>()
+  for seed in [1, 2] {
+    plan = Plan { degree: 78, lines: 7, passes: 20, seed }
+    for number in [0, 1, 19] {
+      for index in [0, 1, 157, tile_count - 1] {
+        seen.add(plan.poll(number, tiles, index).map(each => Int(each.line.slope)))
+      }
+    }
+  }
+
+  expect seen.size == 24
+}
