@@ -4,6 +4,7 @@ import random
 import ./plane { Point, tile_count }
 import ./reed_muller { Degree }
 import ./restorer { Inspection, LineCount }
+import ./wholeness
 
 pub const max_passes = 20
 
@@ -14,6 +15,26 @@ pub data Plan { degree: Degree, lines: LineCount, passes: PassCount, seed: Int }
 
 // The tiles that a pass left, how many of them it changed, and how many had no majority.
 pub data Pass { tiles: List<u8>, changed: Size, undecided: Size }
+
+// The tiles as the last pass left them, and the points where they differ from those that were
+// found.
+pub data Restoration { passes: List<Pass>, tiles: List<u8>, changed: List<Point>, is_whole: Bool }
+
+// Makes passes until one leaves the mosaic whole or changes nothing, or the plan allows no more.
+pub fn Plan.restore(self, found: [u8]) -> Restoration {
+  require found.size == tile_count
+
+  var passes = List<Pass>(), tiles = copy found
+  loop {
+    pass = @pass(passes.size, tiles)
+    tiles = pass.tiles
+    passes.push(pass)
+    is_whole = wholeness.is_whole(tiles, @degree)
+    if is_whole or pass.changed == 0 or passes.size == @passes {
+      return Restoration { passes, changed: plane.differences(found, tiles), tiles, is_whole }
+    }
+  }
+}
 
 // Puts each of these tiles to the vote. The first pass is number 0.
 fn Plan.pass(self, number: Size, tiles: [u8]) -> Pass {

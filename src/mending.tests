@@ -67,3 +67,48 @@ test "each tile has its own lines, and new ones in each pass and for each seed" 
 
   expect seen.size == 24
 }
+
+test "mended tiles help to mend the rest, and the passes stop when the mosaic is whole" {
+  set_time_limit(120s)
+  plan = Plan { degree: 78, lines: 1, passes: 20, seed: 1 }
+  clean = encode([1, 2, 3], 78)
+  found = repainted(clean, 24)
+  restoration = plan.restore(found)
+  first = plain_pass(plan, 0, clean, found)
+  expect restoration.passes == [first, plain_pass(plan, 1, clean, first.tiles)]
+  expect restoration.is_whole and restoration.tiles == clean
+  expect restoration.changed.map(point => point.index())
+    == List.filled_by(tile_count, at => Size(at)).filter(at => found[at] != clean[at])
+}
+
+test "a mosaic that's whole already gets one pass" {
+  set_time_limit(120s)
+  tiles = encode([1, 2, 3], 78)
+  passes = [Pass { tiles, changed: 0, undecided: 0 }]
+  expect Plan { degree: 78, lines: 1, passes: 20, seed: 1 }.restore(tiles)
+    == Restoration { passes, tiles, changed: [], is_whole: true }
+}
+
+test "the passes stop after one that changes nothing" {
+  set_time_limit(120s)
+  tiles = List.filled(tile_count, u8(157))
+  passes = [Pass { tiles, changed: 0, undecided: tile_count }]
+  expect Plan { degree: 78, lines: 1, passes: 20, seed: 1 }.restore(tiles)
+    == Restoration { passes, tiles, changed: [], is_whole: false }
+}
+
+// Half of this mosaic is 0 and half is 1, so a line can vote either way.
+test "the passes stop at their limit, and a tile that changes back isn't counted" {
+  set_time_limit(120s)
+  var rng = random.new(1), found = encode([0], 0)
+  vandal.forge(edit found, edit rng, 50, encode([1], 0))
+  restoration = Plan { degree: 0, lines: 1, passes: 2, seed: 1 }.restore(found)
+  [first, second] = restoration.passes else panic("there should be two passes")
+  expect not restoration.is_whole and restoration.tiles == second.tiles
+
+  places = List.filled_by(tile_count, at => Size(at))
+  expect second.changed == places.count(at => first.tiles[at] != second.tiles[at])
+  expect restoration.changed.map(point => point.index())
+    == places.filter(at => found[at] != second.tiles[at])
+  expect restoration.changed.size < first.changed + second.changed - 1000
+}
