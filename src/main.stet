@@ -8,6 +8,7 @@ import unix { Terminal }
 import ./alphabet
 import ./field { Element, order }
 import ./header { Flaw, Header }
+import ./mending { Plan, Restoration }
 import ./options { Command }
 import ./picture
 import ./plane { Point, tile_count }
@@ -19,6 +20,7 @@ import ./storage
 import ./vandal
 
 const exit_declined = 1
+const exit_not_whole = 1
 const exit_error = 2
 
 // A lower degree would correct only a few more tiles.
@@ -90,6 +92,7 @@ fn run(command: Command) -> u8 {
     :forge(file, text, settings) => forge(file.path(), text, settings)
     :ask(file, position, settings) => return ask(file.path(), position, settings)
     :read(file, settings) => return read_all(file.path(), settings)
+    :restore(file, settings) => return restore(file.path(), settings)
   }
 
   0
@@ -208,8 +211,10 @@ fn vandalise<E>(
 ) {
   seed = choose_seed(requested_seed)
   changed = storage.change_tiles(path, (found, edit tiles) => {
+    before = copy tiles
     var rng = random.new(seed)
     act(found, edit tiles, edit rng)
+    plane.differences(before, tiles)
   })
 
   Console.print(picture.map(changed))
@@ -326,6 +331,26 @@ fn read_all(path: Path, settings: options.Read) -> u8 {
 
   Console.print(report.inscription(mosaic.header, answers, seed))
   if answers.any(answer => answer is none) { exit_declined } else { 0 }
+}
+
+fn restore(path: Path, settings: options.Restore) -> u8 {
+  seed = choose_seed(settings.seed)
+  (found, done) = restore_in_place(path, settings, seed)
+  Console.print(report.restoration(found, done, settings.detail, seed))
+  if done.is_whole { 0 } else { exit_not_whole }
+}
+
+// All of the passes are made in one turn at the file, so no vandal's work can come between them.
+fn restore_in_place(path: Path, settings: options.Restore, seed: Int) -> (Header, Restoration) {
+  storage.change_tiles(path, (found, edit tiles) => {
+    done = plan_for(found, settings, seed).restore(tiles)
+    tiles.copy_from(done.tiles)
+    (found, done)
+  })
+}
+
+fn plan_for(found: Header, settings: options.Restore, seed: Int) -> Plan {
+  Plan { degree: found.degree, lines: settings.lines, passes: settings.passes, seed }
 }
 
 fn decode_text(bytes: [u8]) -> List<Char> {

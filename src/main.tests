@@ -91,8 +91,14 @@ test "a request that can't be met is refused, and changes nothing" with scenario
       "ask m 1 --lines 0",
       "ask m 1 --lines 16",
       "build m a --degree 79",
+      "restore m --lines 0",
+      "restore m --lines 16",
+      "restore m --passes 0",
+      "restore m --passes 21",
+      "restore m --detail list",
     ] {
-      expect run_command(arguments).exit_code == 2
+      result = run_command(arguments)
+      expect result.exit_code == 2 and result.stdout.is_empty()
     }
 
     expect contents("m") == before
@@ -138,6 +144,14 @@ test "a build fills an empty file, and replaces a mosaic that's all repainted" w
   })
 }
 
+fn write_protect(name: Str) {
+  scenarios.main_host().edit_disk((edit disk) => {
+    with Fs, Disk, FileInfo, FileControl = edit disk {
+      file_details.chmod("./{name}", 0o444) catch e { panic("{e}") }
+    }
+  })
+}
+
 test "a build names a folder or a write-protected file as such, whatever it holds" with scenarios {
   with_mosaic(() => {
     write_file("folder/notes", "precious")
@@ -146,12 +160,7 @@ test "a build names a folder or a write-protected file as such, whatever it hold
     write_file("large", contents("m") + [0])
     for name in ["m", "notes", "large"] {
       before = contents(name)
-      scenarios.main_host().edit_disk((edit disk) => {
-        with Fs, Disk, FileInfo, FileControl = edit disk {
-          file_details.chmod("./{name}", 0o444) catch e { panic("{e}") }
-        }
-      })
-
+      write_protect(name)
       expect run_command("build {name} Veni") == refused("\"{name}\": access is denied")
       expect contents(name) == before
     }
@@ -316,8 +325,8 @@ test "a letter survives all three kinds of vandalism, and the loss of its own ti
   })
 }
 
-test "vandalism leaves alone whatever isn't a sound mosaic file" with scenarios {
-  act = each(Act.all)
+test "vandals and the restorer leave alone whatever isn't a sound mosaic file" with scenarios {
+  command = each(Act.all.map(act => Text(act.arguments)) + ["restore m"])
   with_mosaic(() => {
     var bad_header = contents("m")
     bad_header[8] = 13
@@ -328,12 +337,11 @@ test "vandalism leaves alone whatever isn't a sound mosaic file" with scenarios 
       (bad_header, Flaw.bad_header),
     ] {
       write_file("m", bytes)
-      expect run_command(act.arguments) == refused("the file {flaw.message}")
+      expect run_command(command) == refused("the file {flaw.message}")
       expect contents("m") == bytes
     }
 
-    expect run_command(act.arguments.replace(" m", " x"))
-      == refused("\"x\": no such file or folder")
+    expect run_command(command.replace(" m", " x")) == refused("\"x\": no such file or folder")
     expect read_file_bytes("x") is none
   })
 }
@@ -751,5 +759,105 @@ test "a picture has every tile only if the window is wide enough" with scenarios
     expect command.wait_for_exit(1s) == 0
     expect command.stdout().count("▀") == cells
     expect command.stdout().contains("every second tile") == (columns < 157)
+  })
+}
+
+fn restored(exit_code: u8, lines: [Text]) -> CommandResult {
+  CommandResult { exit_code, stdout: "{lines.join("\n")}\n\n{report.caution}\n" }
+}
+
+test "restoring puts back just the tiles that a vandal changed" with scenarios {
+  set_time_limit(120s)
+  with_mosaic(() => {
+    clean = contents("m")
+    map = run_command("repaint m --percent 20 --seed 2").stdout.lines()[..42].join("\n")
+    expect run_command("restore m --lines 3 --seed 1") == restored(0, [
+      "Pass 1: changed 4,929 tiles, and 0 had no majority.",
+      map,
+      "Changed 4,929 of 24,649 tiles (20.0%), shown as dots. Seed 1.",
+      "The result is whole, and says:",
+      "Carpe diem",
+    ])
+    expect contents("m") == clean
+  })
+}
+
+test "restoring completes a heavy forgery, which is whole too" with scenarios {
+  set_time_limit(120s)
+  with_mosaic(() => {
+    expect run_command("forge m 'Carpe nox' --percent 90 --seed 3").exit_code == 0
+    expect run_command("restore m --detail brief --seed 4") == restored(0, [
+      "Pass 1: changed 2,331 tiles, and 0 had no majority.",
+      "Changed 2,331 of 24,649 tiles (9.5%). Seed 4.",
+      "The result is whole, and says:",
+      "Carpe nox ",
+    ])
+  })
+}
+
+test "restoring gives up at once on a wall that's all repainted" with scenarios {
+  set_time_limit(120s)
+  with_mosaic(() => {
+    expect run_command("forge m 'Carpe nox' --percent 100").exit_code == 0
+    expect run_command("repaint m --percent 100 --seed 5").exit_code == 0
+    before = contents("m")
+    expect run_command("restore m --lines 1 --passes 20 --detail brief --seed 6") == restored(1, [
+      "Pass 1: changed 0 tiles, and 24,649 had no majority.",
+      "Changed 0 of 24,649 tiles (0.0%). Seed 6.",
+      "The result isn't whole.",
+    ])
+    expect contents("m") == before
+  })
+}
+
+test "restoring mends a letter's own tile, and prints letters as reading does" with scenarios {
+  set_time_limit(120s)
+  with_mosaic(() => {
+    expect run_command("build m", input: "é\tb\n\u{1b}").exit_code == 0
+    var bytes = contents("m")
+    bytes[header.size + 78 * 157 + 78] = 200
+    write_file("m", bytes)
+    expect run_command("restore m --lines 1 --detail brief --seed -3") == restored(0, [
+      "Pass 1: changed 1 tile, and 0 had no majority.",
+      "Changed 1 of 24,649 tiles (0.0%). Seed -3.",
+      "The result is whole, and says:",
+      "é\tb\n<U+001B>",
+    ])
+  })
+}
+
+test "a result that isn't whole is saved, so a class can go one pass at a time" with scenarios {
+  set_time_limit(120s)
+  with_mosaic(() => {
+    expect run_command("build m Veni --degree 78").exit_code == 0
+    clean = contents("m")
+    expect run_command("repaint m --percent 24 --seed 1").exit_code == 0
+    damaged = contents("m")
+
+    first = run_command("restore m --lines 1 --passes 1 --seed 1")
+    saved = contents("m")
+    changed = List.filled_by(saved.size, at => at).filter(at => saved[at] != damaged[at])
+    expect first.exit_code == 1 and changed.all(at => saved[at] == clean[at])
+    expect dotted_tiles(first.stdout) == Set.of(changed.map(at => at - header.size))
+    expect first.stdout.starts_with("Pass 1: changed {changed.size.with_commas()} tiles, and ")
+
+    // Without the limit, the same first pass is followed by one that mends the rest.
+    write_file("m", damaged)
+    expect run_command("restore m --lines 1 --detail brief --seed 1") == restored(0, [
+      first.stdout.lines()[0],
+      "Pass 2: changed {(5915 - changed.size).with_commas()} tiles, and 0 had no majority.",
+      "Changed 5,915 of 24,649 tiles (24.0%). Seed 1.",
+      "The result is whole, and says:",
+      "Veni",
+    ])
+    expect contents("m") == clean
+  })
+}
+
+test "restoring's defaults, and its help" with scenarios {
+  with_mosaic(() => {
+    expect run_command("--help").stdout.contains("whole doesn't mean genuine")
+    help = run_command("restore --help").stdout
+    expect help.contains("(1 to 15) (7 by default)") and help.contains("(1 to 20) (5 by default)")
   })
 }

@@ -1,7 +1,8 @@
 // The command line. The comments beside the cases and fields are its help.
 import cli
+import ./mending { PassCount }
 import ./reed_muller { Degree }
-import ./report { Detail }
+import ./report { ChangeDetail, Detail }
 import ./restorer { LineCount }
 import ./vandal { Percent, Radius }
 
@@ -15,6 +16,7 @@ pub type Command =
   | forge(file: cli.File, text: Text, Forge)    // swap in tiles from a mosaic that says TEXT
   | ask(file: cli.File, letter: Position, Ask)  // recover one letter, counting from 1
   | read(file: cli.File, Read)                  // ask for every letter in turn
+  | restore(file: cli.File, Restore)            // mend every tile, but whole doesn't mean genuine
 
 pub data Build {
   degree: Degree?,  // 12 by default, or more if the text needs it
@@ -53,8 +55,16 @@ pub data Read {
   seed: Int?,            // repeat the random choices of an earlier run
 }
 
+pub data Restore {
+  lines: LineCount = 7,         // how many lines to draw for each tile
+  passes: PassCount = 5,        // the most passes to make
+  detail: ChangeDetail = :map,  // how to show the changed tiles
+  seed: Int?,                   // repeat the random choices of an earlier run
+}
+
 pub type Position = Int where it >= 1, "counts from 1"
 type Count = Int where 1 <= it <= 1000  // That many scratches leave hardly a tile.
 
 pub Command is cli.Cli
 Ask is cli.Cli { detail as "--detail" }
+Restore is cli.Cli { detail as "--detail" }

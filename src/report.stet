@@ -1,14 +1,18 @@
 // Words the restorer's findings.
 import ./field { Element, order }
 import ./header { Header }
+import ./mending { Restoration }
 import ./picture
 import ./plane { Line, tile_count }
-import ./reed_muller { Degree }
+import ./reed_muller { Degree, letter_point }
 import ./reed_solomon { correction_limit, word_size }
 import ./restorer { Inspection, inspected_points }
 
 // How a report shows the tiles that were inspected.
 pub type Detail = map | list | brief
+
+// How a restoration's report shows the tiles that changed.
+pub type ChangeDetail = map | brief
 
 const gap = "░"
 
@@ -99,6 +103,40 @@ pub fn inscription(header: Header, answers: [Element?], seed: Int) -> Text {
   if declined > 0 { text.add(", and put {gap} where there was no majority") }
   text.add(". Seed {seed}.\n")
   text + caution
+}
+
+// Returns what each pass did, which tiles ended up different, and what the result says if it's
+// whole.
+pub fn restoration(header: Header, done: Restoration, detail: ChangeDetail, seed: Int) -> Text {
+  var text = ""
+  for i, pass in done.passes {
+    text.add("Pass {i + 1}: changed {pass.changed.with_noun("tile")}, ")
+    text.add("and {pass.undecided.with_commas()} had no majority.\n")
+  }
+
+  if detail is :map { text.add("{picture.map(done.changed)}\n") }
+  text.add("Changed {share(done.changed.size)}")
+  if detail is :map { text.add(", shown as dots") }
+  text.add(". Seed {seed}.\n")
+  if done.is_whole {
+    text.add("The result is whole, and says:\n{own_letters(header, done.tiles)}")
+  } else {
+    text.add("The result isn't whole.")
+  }
+
+  text.add("\n\n")
+  text + caution
+}
+
+// Returns the letters at their points in a whole mosaic, which needs no vote.
+fn own_letters(header: Header, tiles: [u8]) -> Text {
+  var text = ""
+  for index in 0..header.letter_count {
+    value = tiles[letter_point(header.degree, index).index()]
+    text.add(printable(header.alphabet.letters[value]))
+  }
+
+  text
 }
 
 // A fooled restorer can give any letter, including one that a terminal would act on.

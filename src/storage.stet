@@ -101,26 +101,28 @@ pub fn create(path: Path, new_header: Header, tiles: [u8]) {
   }
 }
 
-// Lets `deface` edit a mosaic's tiles but not its header, and returns the points that it changed.
-pub fn change_tiles<E>(path: Path, deface: readonly fn(Header, edit [u8]) fails E) -> List<Point> {
+// Lets `change` edit a mosaic's tiles but not its header, and returns what that returned.
+pub fn change_tiles<T: Owned, E>(
+  path: Path,
+  change: readonly fn(Header, edit [u8]) -> T fails E,
+) -> T {
   claim never uses files except [files.read, io.update]
   claim before io.update(to, _, _, _) { to == path and not io.update called }
 
-  var changed = List<Point>()
+  var outcome: T? = none
   io.update(path, max_bytes: file_size, had => {
     claim if succeeds { had is some(contents) and is_same_mosaic(contents, result) }
 
     before = had else fail io.error(path, :missing)
     found = header.decode(before, before.size)
     var after = copy before
-    deface(found, edit after[header.size..])
-    changed = plane.points_where(point => after[offset(point)] != before[offset(point)])
+    outcome = change(found, edit after[header.size..])
     after
   }) catch io.Error { reason: :too_large, .. } {
     fail_too_large(path, Flaw.too_large)
   }
 
-  changed
+  outcome else panic("an update only succeeds after its closure has")
 }
 
 // Whether the file was a mosaic, and still has the same header and size.
