@@ -335,9 +335,19 @@ fn read_all(path: Path, settings: options.Read) -> u8 {
 
 fn restore(path: Path, settings: options.Restore) -> u8 {
   seed = choose_seed(settings.seed)
-  (found, done) = restore_in_place(path, settings, seed)
-  Console.print(report.restoration(found, done, settings.detail, seed))
+  (found, done) = if settings.dry_run {
+    rehearse(path, settings, seed)
+  } else {
+    restore_in_place(path, settings, seed)
+  }
+
+  Console.print(report.restoration(found, done, seed, settings.detail, settings.dry_run))
   if done.is_whole { 0 } else { exit_not_whole }
+}
+
+fn rehearse(path: Path, settings: options.Restore, seed: Int) -> (Header, Restoration) {
+  (found, tiles) = storage.load(path)
+  (found, plan_for(found, settings, seed).restore(tiles))
 }
 
 // All of the passes are made in one turn at the file, so no vandal's work can come between them.

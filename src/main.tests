@@ -326,7 +326,7 @@ test "a letter survives all three kinds of vandalism, and the loss of its own ti
 }
 
 test "vandals and the restorer leave alone whatever isn't a sound mosaic file" with scenarios {
-  command = each(Act.all.map(act => Text(act.arguments)) + ["restore m"])
+  command = each(Act.all.map(act => Text(act.arguments)) + ["restore m", "restore m --dry-run"])
   with_mosaic(() => {
     var bad_header = contents("m")
     bad_header[8] = 13
@@ -859,5 +859,41 @@ test "restoring's defaults, and its help" with scenarios {
     expect run_command("--help").stdout.contains("whole doesn't mean genuine")
     help = run_command("restore --help").stdout
     expect help.contains("(1 to 15) (7 by default)") and help.contains("(1 to 20) (5 by default)")
+  })
+}
+
+test "a dry run says what it would change, even in a write-protected mosaic" with scenarios {
+  set_time_limit(120s)
+  with_mosaic(() => {
+    expect run_command("repaint m --percent 20 --seed 2").exit_code == 0
+    write_protect("m")
+    before = all_files()
+    expect run_command("restore m --dry-run --lines 3 --detail brief --seed 1") == restored(0, [
+      "Pass 1: changed 4,929 tiles, and 0 had no majority.",
+      "Would change 4,929 of 24,649 tiles (20.0%). Seed 1.",
+      "The result is whole, and says:",
+      "Carpe diem",
+    ])
+    expect run_command("restore m --lines 1") == refused("\"m\": access is denied")
+    expect all_files() == before
+  })
+}
+
+// Near the limit, the outcome depends on every line that's drawn.
+test "the seed that a dry run prints really does what it reported" with scenarios {
+  set_time_limit(120s)
+  (passes, exit_code) = each((1, 1), (20, 0))
+  command = "restore m --lines 1 --passes {passes}"
+  with_mosaic(() => {
+    expect run_command("build m Veni --degree 78").exit_code == 0
+    expect run_command("repaint m --percent 24 --seed 1").exit_code == 0
+    before = all_files()
+    dry = run_command("{command} --dry-run")
+    expect dry.exit_code == exit_code and all_files() == before
+
+    rest = dry.stdout.cut_text("Seed ").1 else panic("there's no seed")
+    real = run_command("{command} --seed {rest.cut('.').0}")
+    expect real != dry and all_files() != before
+    expect real == CommandResult { ..dry, stdout: dry.stdout.replace("Would change", "Changed") }
   })
 }

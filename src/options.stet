@@ -58,6 +58,7 @@ pub data Read {
 pub data Restore {
   lines: LineCount = 7,         // how many lines to draw for each tile
   passes: PassCount = 5,        // the most passes to make
+  dry_run: Bool,                // report what it would do, and save nothing
   detail: ChangeDetail = :map,  // how to show the changed tiles
   seed: Int?,                   // repeat the random choices of an earlier run
 }

@@ -107,7 +107,13 @@ pub fn inscription(header: Header, answers: [Element?], seed: Int) -> Text {
 
 // Returns what each pass did, which tiles ended up different, and what the result says if it's
 // whole.
-pub fn restoration(header: Header, done: Restoration, detail: ChangeDetail, seed: Int) -> Text {
+pub fn restoration(
+  header: Header,
+  done: Restoration,
+  seed: Int,
+  detail: ChangeDetail,
+  is_dry_run: Bool,
+) -> Text {
   var text = ""
   for i, pass in done.passes {
     text.add("Pass {i + 1}: changed {pass.changed.with_noun("tile")}, ")
@@ -115,7 +121,7 @@ pub fn restoration(header: Header, done: Restoration, detail: ChangeDetail, seed
   }
 
   if detail is :map { text.add("{picture.map(done.changed)}\n") }
-  text.add("Changed {share(done.changed.size)}")
+  text.add("{if is_dry_run { "Would change" } else { "Changed" }} {share(done.changed.size)}")
   if detail is :map { text.add(", shown as dots") }
   text.add(". Seed {seed}.\n")
   if done.is_whole {

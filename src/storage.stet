@@ -72,6 +72,17 @@ pub fn Reader.all_tiles(self) -> List<u8> {
   @file.read_exact(header.size, tile_count) else fail Flaw.wrong_size
 }
 
+// Returns a mosaic's header and tiles. It refuses the same files as `change_tiles`, in the same
+// way.
+pub fn load(path: Path) -> (Header, List<u8>) {
+  contents = io.read(path, max_bytes: file_size) catch io.Error { reason: :too_large, .. } {
+    fail Flaw.too_large
+  }
+
+  found = header.decode(contents, contents.size)
+  (found, copy contents[header.size..])
+}
+
 // Saves a new mosaic. It may replace an older one, whatever its tiles hold, but no other contents.
 pub fn create(path: Path, new_header: Header, tiles: [u8]) {
   require tiles.size == tile_count
