@@ -387,7 +387,11 @@ test "every command takes the same files for mosaics, and keeps the rest" (misha
     bytes = mishap.befall(whole)
     is_mosaic = bytes.size == whole.size and bytes[..643] == whole[..643]
 
-    for command in Act.all.map(act => act.arguments) + ["show m", "ask m 1", "read m --lines 1"] {
+    var commands = Act.all.map(act => act.arguments) + ["show m", "ask m 1", "read m --lines 1"]
+
+    // A pass is too slow to make for each drawn mosaic, so these only get the other files.
+    if not is_mosaic { commands.extend(["restore m", "restore m --dry-run"]) }
+    for command in commands {
       write_file("m", bytes)
       before = all_files()
       result = run_command(command)
@@ -896,4 +900,37 @@ test "the seed that a dry run prints really does what it reported" with scenario
     expect real != dry and all_files() != before
     expect real == CommandResult { ..dry, stdout: dry.stdout.replace("Would change", "Changed") }
   })
+}
+
+// Of the restorations that have something to save, this is the quickest.
+const quick_restore = "restore m --lines 1 --seed 1"
+
+fn with_one_wrong_tile(scene: fn()) {
+  with_mosaic(() => {
+    var bytes = contents("m")
+    bytes[header.size] = 200
+    write_file("m", bytes)
+    scene()
+  })
+}
+
+test "a restoration that can't be saved has no report, and changes nothing" with scenarios {
+  set_time_limit(120s)
+  is_full = each(true, false)
+  with_one_wrong_tile(() => {
+    before = all_files()
+    scenarios.main_host().edit_disk((edit disk) => {
+      if is_full { disk.free_bytes = 4096 } else { disk.max_file_size = 4096 }
+    })
+
+    result = run_command(quick_restore)
+    expect result.exit_code == 2 and result.stdout.is_empty() and all_files() == before
+  })
+}
+
+test "a restoration takes its turn, so a vandal's work isn't lost" with scenarios {
+  set_time_limit(10m)
+  with_one_wrong_tile(
+    () => check_concurrent(quick_restore, "splash m --count 1 --radius 1 --seed 1")
+  )
 }

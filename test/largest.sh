@@ -24,6 +24,12 @@ head -n 1 out | cmp - text
 test "$(grep -c '^  (' out)" = 2340
 grep -qF "Answer: '$(tail -c 5 text)', by 15 of 15 lines." out
 
+# Every line that's drawn is close to its limit, so this takes more than one pass.
+"$PROGRAM" repaint wall --percent 10 --seed 2 > out
+"$PROGRAM" restore wall --lines 15 --passes 20 --seed 1 > out
+grep -q '^Pass 2: ' out
+tail -n 4 out | head -n 1 | cmp - text
+
 "$PROGRAM" scratch wall --count 1000 > out
 "$PROGRAM" splash wall --count 1000 --radius 157 --letter 3160 > out
 "$PROGRAM" show wall > out
