@@ -16,6 +16,8 @@ pub fn Point.index(self) -> Size { @y * order + @x }
 pub fn point_at(index: Size) -> Point {
   require index < tile_count
 
+  claim result.index() == index
+
   Point { x: index % order, y: index / order }
 }
 

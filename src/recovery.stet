@@ -5,7 +5,7 @@ import ./field { Element }
 import ./header { Header, file_size }
 import ./plane { Point, tile_count }
 import ./polynomial { item }
-import ./reed_muller { letter_point }
+import ./reed_muller { Degree, letter_point }
 import ./restorer { Inspection, LineCount, is_survey, is_taken_from }
 import ./storage { Reader }
 
@@ -189,8 +189,21 @@ fn query_loaded(
 
   claim restorer.has_read(tiles) and is_query(result, found, tiles, index, count)
 
-  point = letter_point(found.degree, index)
-  inspections = restorer.survey(edit rng, point, found.degree, count, at => tile_at(tiles, at))
+  query_point(edit rng, tiles, letter_point(found.degree, index), found.degree, count)
+}
+
+// Surveys any point of tiles that are already loaded.
+pub fn query_point(
+  edit rng: random.Rng,
+  tiles: [u8],
+  point: Point,
+  degree: Degree,
+  count: LineCount,
+) -> List<Inspection> {
+  claim restorer.has_read(tiles) and result.all(each => is_taken_from(each, tiles))
+  claim result.size == count and is_survey(result, point, degree)
+
+  inspections = restorer.survey(edit rng, point, degree, count, at => tile_at(tiles, at))
   prove every tile_at(_, at) returned tile { tile == item(tiles, at.index()) }
 
   inspections
