@@ -18,6 +18,7 @@ import ./report
 import ./restorer
 import ./storage
 import ./vandal
+import ./wholeness { is_polynomial }
 
 const exit_declined = 1
 const exit_not_whole = 1
@@ -60,14 +61,15 @@ fn main() -> u8 {
 }
 
 fn run(command: Command) -> u8 {
-  // Looking at a mosaic changes no file.
-  claim if command is :show(_) | :ask(_, _, _) | :read(_, _) {
+  // Looking at a mosaic changes no file, and nor does a dry run.
+  claim if command is :show(_) | :ask(_, _, _) | :read(_, _)
+      or (command is :restore(_, settings) and settings.dry_run) {
     storage.create never called and storage.change_tiles never called
   }
 
-  claim if succeeds and command is :ask(_, _, _) | :read(_, _) { has_cautioned() }
+  claim if succeeds and command is :ask(_, _, _) | :read(_, _) | :restore(_, _) { has_cautioned() }
 
-  // What's proved of these three holds of the commands, down to their exit codes.
+  // What's proved of these four holds of the commands, down to their exit codes.
   claim if succeeds {
     match command {
       :build(file, text, settings) => any build(path, given, with_settings) returned _ {
@@ -77,6 +79,9 @@ fn run(command: Command) -> u8 {
         path == file.path() and asked == position and with_settings == settings and code == result
       }
       :read(file, settings) => any read_all(path, with_settings) returned code {
+        path == file.path() and with_settings == settings and code == result
+      }
+      :restore(file, settings) => any restore(path, with_settings) returned code {
         path == file.path() and with_settings == settings and code == result
       }
       else => true
@@ -334,6 +339,25 @@ fn read_all(path: Path, settings: options.Read) -> u8 {
 }
 
 fn restore(path: Path, settings: options.Restore) -> u8 {
+  // It saves at most once, and has no report if that fails.
+  claim never uses files except [files.read, storage.change_tiles]
+  claim storage.change_tiles.calls.size <= if settings.dry_run { 0 } else { 1 }
+  claim if fails { Console.print never called }
+  claim if succeeds { has_cautioned() }
+
+  // Dry or not, it reports the same plan's work, and calls the result whole exactly when it is.
+  claim if succeeds {
+    last choose_seed returned seed
+      and last header.decode returned found
+      and last Plan.restore(plan, _) returned done
+      and plan
+        == Plan { degree: found.degree, lines: settings.lines, passes: settings.passes, seed }
+      and last Console.print(printed) returned _
+      and printed == report.restoration(found, done, seed, settings.detail, settings.dry_run)
+      and report.judges(printed, found, done.tiles, is_polynomial(done.tiles, found.degree))
+      and result == if is_polynomial(done.tiles, found.degree) { 0 } else { 1 }
+  }
+
   seed = choose_seed(settings.seed)
   (found, done) = if settings.dry_run {
     rehearse(path, settings, seed)
@@ -346,6 +370,10 @@ fn restore(path: Path, settings: options.Restore) -> u8 {
 }
 
 fn rehearse(path: Path, settings: options.Restore, seed: Int) -> (Header, Restoration) {
+  claim before Plan.restore(_, tiles) {
+    last storage.load(from) returned loaded and from == path and tiles == loaded.1
+  }
+
   (found, tiles) = storage.load(path)
   (found, plan_for(found, settings, seed).restore(tiles))
 }
@@ -353,6 +381,9 @@ fn rehearse(path: Path, settings: options.Restore, seed: Int) -> (Header, Restor
 // All of the passes are made in one turn at the file, so no vandal's work can come between them.
 fn restore_in_place(path: Path, settings: options.Restore, seed: Int) -> (Header, Restoration) {
   storage.change_tiles(path, (found, edit tiles) => {
+    // The tiles that are handed over to be saved are the ones that are reported.
+    claim tiles == result.1.tiles
+
     done = plan_for(found, settings, seed).restore(tiles)
     tiles.copy_from(done.tiles)
     (found, done)

@@ -105,6 +105,18 @@ pub fn inscription(header: Header, answers: [Element?], seed: Int) -> Text {
   text + caution
 }
 
+// Whether a restoration's report ends by calling its result whole, with its letters, or not whole.
+pub spec fn judges(report: [u8], header: Header, tiles: [u8], is_whole: Bool) -> Bool {
+  if is_whole {
+    concludes(
+      report,
+      "The result is whole, and says:\n".bytes + own_letters(header, tiles).bytes + "\n".bytes,
+    )
+  } else {
+    concludes(report, "The result isn't whole.\n")
+  }
+}
+
 // Returns what each pass did, which tiles ended up different, and what the result says if it's
 // whole.
 pub fn restoration(
@@ -114,6 +126,9 @@ pub fn restoration(
   detail: ChangeDetail,
   is_dry_run: Bool,
 ) -> Text {
+  claim result.ends_with(caution)
+  claim judges(result, header, done.tiles, done.is_whole)
+
   var text = ""
   for i, pass in done.passes {
     text.add("Pass {i + 1}: changed {pass.changed.with_noun("tile")}, ")

@@ -75,6 +75,13 @@ pub fn Reader.all_tiles(self) -> List<u8> {
 // Returns a mosaic's header and tiles. It refuses the same files as `change_tiles`, in the same
 // way.
 pub fn load(path: Path) -> (Header, List<u8>) {
+  claim never uses files except [files.read]
+  claim if succeeds {
+    any io.read(from, _) returned contents {
+      from == path and is_file_of(contents, result.0, result.1)
+    }
+  }
+
   contents = io.read(path, max_bytes: file_size) catch io.Error { reason: :too_large, .. } {
     fail Flaw.too_large
   }
