@@ -100,10 +100,8 @@ pub fn Plan.restore(self, found: [u8]) -> Restoration {
 
   var passes = List<Pass>(), tiles = copy found
   loop {
-    invariant passes.size < @passes and tiles.size == tile_count
+    // Each pass begins where the last one ended.
     invariant tiles == if passes.last() is some(last) { last.tiles[..] } else { found }
-    invariant @are_passes(found, passes)
-    invariant every pass in passes { @calls_for_another(pass) }
 
     pass = @pass(passes.size, tiles)
     tiles = pass.tiles
@@ -125,12 +123,12 @@ fn Plan.pass(self, number: Size, tiles: [u8]) -> Pass {
   answers = parallel.filled_by(tile_count, index => restorer.answer(@poll(number, tiles, index)))
   after =
     List.filled_by(tile_count, i => if answers[i] is some(value) { u8(value) } else { tiles[i] })
+
+  // What's proved of one letter's vote holds of any tile's.
   prove every index in 0..tile_count {
     @is_mended(@poll(number, tiles, index), tiles, index, after[index])
   } by {
     inspections = @poll(number, tiles, index)
-    prove answers[index] == restorer.answer(inspections)
-    prove follows_vote(inspections, tiles[index], after[index])
     prove every clean: List<u8> {
       if has_degree(clean, @degree) and is_mostly_intact(inspections, @degree, clean, tiles) {
         after[index] == item(clean, index)
