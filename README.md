@@ -22,11 +22,28 @@ report has a map of the tiles that were inspected, and then, in part:
 
     Answer: 'C', by 3 of 3 lines.
 
+The same vote recovers any tile, and mended tiles help to mend the rest. A dry run shows that, and
+saves nothing:
+
+    ./mosaic restore wall --dry-run --lines 3 --detail brief --seed 1
+
+    Pass 1: changed 9,712 tiles, and 200 had no majority.
+    Pass 2: changed 90 tiles, and 0 had no majority.
+    Would change 9,802 of 24,649 tiles (39.8%). Seed 1.
+    The result is whole, and says:
+    Carpe diem
+
 More random damage would make the restorer decline. Cunning damage fools it, so this reads
 "Carpe nox":
 
     ./mosaic forge wall 'Carpe nox' --percent 70 --seed 1
     ./mosaic read wall --seed 1
+
+A mosaic is *whole* when all its tiles are the values of one polynomial of at most its degree. Whole
+doesn't mean genuine. This finishes the forger's work, maps the tiles that it changed, and reports a
+whole mosaic that says "Carpe nox":
+
+    ./mosaic restore wall --seed 1
 
 | Command | What it does |
 |-|-|
@@ -36,10 +53,12 @@ More random damage would make the restorer decline. Cunning damage fools it, so 
 | `forge FILE TEXT` | Swaps in tiles from a mosaic that says something else. |
 | `ask FILE LETTER` | Recovers one letter, counting from 1. `--detail list` gives each tile's place and value. |
 | `read FILE` | Asks for every letter in turn, and puts ░ for those with no majority. |
+| `restore FILE` | Puts every tile to the vote, for up to 5 passes or `--passes`, and saves the result, whole or not. |
 
 Each has `--help`. A random command prints its seed, and `--seed` repeats it. The exit code is 1 if
-the restorer declines a letter, and 2 for a bad request or file, or a save that fails. It's 101 if
-the output can't be written, and by then any change to the mosaic has been saved.
+the restorer declines a letter or `restore`'s result isn't whole, and 2 for a bad request or file,
+or a save that fails. It's 101 if the output can't be written, and by then any change to the mosaic
+has been saved.
 
 To every command, a mosaic is a file that has a mosaic's exact size, 25,292 bytes, and an undamaged
 header, whatever its tiles hold. `build` makes a new file, fills an empty one or replaces a mosaic,
@@ -66,6 +85,9 @@ unless you ask for another number up to 15, which is 4.4% of the tiles, and 9.5%
 The file is a header (see src/header.stet) and then a byte for each tile, so a hex editor is one
 more way to vandalise it. At the highest degree, a build or a query takes about 10 ms or less.
 
+A pass of `restore` makes a query for each of the 24,649 tiles, on all cores. At 7 lines on four
+cores, that takes from 0.2 s for an undamaged mosaic to 1.5 s for a ruined one.
+
 ## What's proved
 
 The two main promises are proved from the text that's hidden to the letter that's printed, for every
@@ -84,13 +106,25 @@ text, degree and choice of lines, and for any damage to the tiles.
   share no other tile, and hold the tiles that the file has there. It asks for 156 tiles for each
   line and none that's off them, which is under a tenth of the mosaic. `ask` fetches just that many
   from the file, but `read` loads the whole mosaic for its queries.
-- **The caution** ends the last thing that `ask` or `read` prints, unless it fails with an error.
+- **Each pass of `restore`** gives every tile as many different lines as were asked for, through the
+  tiles as the pass before left them. A tile takes the value that more than half of its lines vote
+  for, and otherwise stays as it is. If most of them are within their limit, it ends the pass as it
+  was built. There's at least one pass, and they stop just when one leaves the mosaic whole, changes
+  nothing or is the last that's allowed.
+- **`restore` calls its result whole, and exits with 0, exactly when it is:** when every tile is the
+  value of one polynomial in x and y, of at most the mosaic's total degree. That such a polynomial
+  is always found is proved, and one that's found is checked against every tile on every call.
+- **A dry run changes no file.** Dry or not, the report is made from the same passes, which depend
+  only on the tiles, the degree, the options and the seed. A real run passes the tiles that it
+  reports to the function that saves, which it calls once, and prints no report if that fails.
+- **The caution** ends the last thing that `ask`, `read` or `restore` prints, unless it fails with
+  an error.
 - **Forgeries.** `forge` takes its tiles from a mosaic that says its text, and then only spaces.
 - **Other files.** `show`, `ask` and `read` change no file, and the other commands write only
   through two functions. If the file that those are given has something in it, they hand over new
   contents to be saved only if it has a mosaic's exact size and an undamaged header. After vandalism
-  it has the same header and size. Once `build` has read a mosaic, it hands over the new one,
-  whatever the old tiles hold.
+  or restoring, it has the same header and size. Once `build` has read a mosaic, it hands over the
+  new one, whatever the old tiles hold.
 - **No crashes** in the encoder, the reader of a header, a query or the making of its report.
 
 The proofs about `ask` and `read` take it that the file has the header and the size that it was
@@ -98,7 +132,8 @@ built with, that it doesn't change while it's read, and that reading it doesn't 
 once the command line is parsed, and stop at the text that's passed on to be printed.
 
 The main claims are on `build`, `ask` and `read_all` in src/main.stet, in terms that
-src/recovery.stet defines. The algebra is in src/proofs/.
+src/recovery.stet defines. The algebra is in src/proofs/. Those about restoring are on `restore`
+there, and in src/mending.stet and src/wholeness.stet.
 
 ## What's only tested
 
@@ -115,5 +150,9 @@ src/recovery.stet defines. The algebra is in src/proofs/.
   character is named.
 - The rest of a report: each line's direction, damage and vote, which are compared with a plain
   model, and that the tiles shown are the ones that it depends on.
+- That a real `restore` starts from the file's tiles, so that a dry run's whole report matches it,
+  and that a dry run works on a write-protected file. So are the report's counts, map and letters,
+  that each tile has new lines in each pass, and that a newly built mosaic is whole.
+- That a pass takes a few seconds at most. slow/pass_time.sh checks that, and is run by hand.
 - Vandalism follows its options, and changes just the tiles that it shows.
 - The pictures that `show` draws.

@@ -1,6 +1,6 @@
 #!/bin/sh
 # Times the slowest pass at 7 lines, which is at the lowest degree with nothing left to find. The
-# ticket allows a few seconds. It isn't in test/, whose scripts may get a build that's not optimized.
+# ticket allows a few seconds. It isn't in test/, whose scripts may get an unoptimized build.
 #
 # Run it in an empty folder, with PROGRAM set to what `stet build` makes.
 set -eu
