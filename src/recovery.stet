@@ -200,8 +200,9 @@ pub fn query_point(
   degree: Degree,
   count: LineCount,
 ) -> List<Inspection> {
-  claim restorer.has_read(tiles) and result.all(each => is_taken_from(each, tiles))
+  claim restorer.has_read(tiles)
   claim result.size == count and is_survey(result, point, degree)
+  claim result.all(each => is_taken_from(each, tiles))
 
   inspections = restorer.survey(edit rng, point, degree, count, at => tile_at(tiles, at))
   prove every tile_at(_, at) returned tile { tile == item(tiles, at.index()) }
