@@ -1,7 +1,11 @@
 # Notes
 
 ## Open questions
-None.
+- Should `--output` replace a file that isn't a mosaic? Its ticket says that a NAME that's already
+  there is replaced without asking, but rules 6 and 7 protect such a file. They're kept, so NAME has
+  to be new, empty or a mosaic, as for `build`.
+- Should `restore --dry-run --output NAME` be refused? It's accepted, and is just a dry run (rule
+  11), which neither saves NAME nor looks at it.
 
 ## Rules that must always hold
 1. An untouched mosaic gives back every letter exactly.
@@ -18,12 +22,15 @@ None.
 10. `restore` calls a result whole exactly when all its tiles are the values of one polynomial in x
     and y, whose total degree is at most the mosaic's.
 11. A dry run changes no file, and reports just what the same seed would really do.
+12. What `--output` saves as NAME is, byte for byte, what the same command and seed would have left
+    in FILE without the option.
+13. Saving under another name never changes FILE.
 
 ## Other rules
-- When `build` refuses a file that isn't a mosaic, it exits with 2, prints nothing on standard
-  output and leaves no other file behind. It says that it won't replace the file, and that the user
-  can remove it or choose another name. A folder, a write-protected file, a failing disk and the
-  system's limit on a file's size have messages of their own.
+- When `build` or `--output` refuses a file that isn't a mosaic, it exits with 2, prints nothing on
+  standard output and leaves no other file behind. It says that it won't replace the file, and that
+  the user can remove it or choose another name. A folder, a write-protected file, a failing disk
+  and the system's limit on a file's size have messages of their own.
 - A letter is one Unicode code point, so a combining accent is a letter of its own.
 - A majority is more than half of the lines drawn, counting those that have no vote.
 - Only `ask` is bound to read a small fraction of the tiles. `read` and `restore` load them all.
@@ -47,12 +54,18 @@ None.
   those from an inscription's own.
 - A command that changes a mosaic saves a new file under its name, so another hard link to it keeps
   the old tiles. A symbolic link is followed.
+- To `--output`, a hard link to FILE is another name: it gets the result, and FILE stays as it is.
+- A new NAME has a new file's usual permissions, and not FILE's. An existing one keeps its own, and
+  is refused if it's write-protected. If it already holds the result, it's left as it is.
+- With `--output`, a command waits for its turn at NAME, and then reads FILE as it was last saved.
+  It doesn't hold up commands that change FILE, unless that's NAME too.
 - All of a pass's votes are on the tiles as they stood when it began. A tile with no majority keeps
   its byte, and counts as having none even if it's undamaged.
 - `restore` makes at least one pass, and stops after one that leaves the mosaic whole or changes
   nothing. Its map and total cover the tiles that end up different, each once.
-- `restore` saves once, whole or not, and other commands that change the file wait until it has. If
-  no tile ends up different, the file isn't replaced, but it still has to be writable.
+- `restore` saves once, whole or not, and other commands that save to that file wait until it has.
+  If it works in place and no tile ends up different, the file isn't replaced, but it still has to
+  be writable.
 - A dry run doesn't wait for its turn, and doesn't find out whether a save would fail. It refuses a
   file that isn't a mosaic in the same words as a real run.
 - The lines of a pass depend on the seed and the pass's number. So `--passes 1`, run again with the
