@@ -48,9 +48,9 @@ fn main() -> u8 {
     message = match e {
       Refusal(refusal) => refusal.message
       Flaw(flaw) => "the file {flaw.message}"
-      storage.WontReplace(_) =>
-        "build won't replace the file, which isn't a mosaic of the exact size with an undamaged "
-          + "header: you can remove it or choose another name"
+      storage.WontReplace(refusal) =>
+        "{refusal.subject} won't replace the file, which isn't a mosaic of the exact size with an "
+          + "undamaged header: you can remove it or choose another name"
       storage.OverSystemLimit(_) =>
         "the mosaic can't be saved within this system's limit on the size of a file"
       io.Error(error) => "{error}"
@@ -145,13 +145,13 @@ fn show(path: Path) {
 }
 
 fn scratch(path: Path, settings: options.Scratch) {
-  vandalise(path, settings.seed, (_, edit tiles, edit rng) => {
+  vandalise(path, settings.output?.path(), settings.seed, (_, edit tiles, edit rng) => {
     for _ in 0..settings.count { vandal.scratch(edit tiles, edit rng) }
   })
 }
 
 fn splash(path: Path, settings: options.Splash) {
-  vandalise(path, settings.seed, (found, edit tiles, edit rng) => {
+  vandalise(path, settings.output?.path(), settings.seed, (found, edit tiles, edit rng) => {
     for i in 0..settings.count {
       centre = if i == 0 and settings.letter is some(position) {
         locate(found, position)
@@ -165,7 +165,7 @@ fn splash(path: Path, settings: options.Splash) {
 }
 
 fn repaint(path: Path, settings: options.Repaint) {
-  vandalise(path, settings.seed, (_, edit tiles, edit rng) => {
+  vandalise(path, settings.output?.path(), settings.seed, (_, edit tiles, edit rng) => {
     vandal.repaint(edit tiles, edit rng, settings.percent)
   })
 }
@@ -178,7 +178,7 @@ fn forge(path: Path, text: Str, settings: options.Forge) {
   }
 
   letters = decode_text(system.raw_name_bytes(text))
-  vandalise(path, settings.seed, (found, edit tiles, edit rng) => {
+  vandalise(path, settings.output?.path(), settings.seed, (found, edit tiles, edit rng) => {
     vandal.forge(edit tiles, edit rng, settings.percent, encode_forgery(found, letters))
   })
 }
@@ -211,11 +211,12 @@ fn encode_forgery(found: Header, letters: [Char]) -> List<u8> {
 // Saves one act of vandalism, and shows which tiles it changed.
 fn vandalise<E>(
   path: Path,
+  output: Path?,
   requested_seed: Int?,
   act: readonly fn(Header, edit [u8], edit random.Rng) fails E,
 ) {
   seed = choose_seed(requested_seed)
-  changed = storage.change_tiles(path, (found, edit tiles) => {
+  changed = storage.change_tiles(path, output, (found, edit tiles) => {
     before = copy tiles
     var rng = random.new(seed)
     act(found, edit tiles, edit rng)
@@ -380,7 +381,7 @@ fn rehearse(path: Path, settings: options.Restore, seed: Int) -> (Header, Restor
 
 // All of the passes are made in one turn at the file, so no vandal's work can come between them.
 fn restore_in_place(path: Path, settings: options.Restore, seed: Int) -> (Header, Restoration) {
-  storage.change_tiles(path, (found, edit tiles) => {
+  storage.change_tiles(path, none, (found, edit tiles) => {
     // The tiles that are handed over to be saved are the ones that are reported.
     claim tiles == result.1.tiles
 

@@ -934,3 +934,112 @@ test "a restoration takes its turn, so a vandal's work isn't lost" with scenario
     () => check_concurrent(quick_restore, "splash m --count 1 --radius 1 --seed 1")
   )
 }
+
+// Expects a command on `m` to save as `name` just what it would have left in `m`, with the same
+// report and exit code, and to change nothing else. Returns the report and exit code.
+fn expect_saved_as(command: Str, name: Str) -> CommandResult {
+  before = contents("m")
+  var expected = all_files()
+  in_place = run_command(command)
+  expect in_place.stderr.is_empty()
+  expected[name] = contents("m")
+
+  write_file("m", before)
+  expect run_command("{command} --output {name}") == in_place
+  expect all_files() == expected
+  in_place
+}
+
+// What an output's name may be in use for, and still be replaced.
+type Occupant = nothing | empty_file | other_mosaic | ruined_mosaic
+
+test "a vandal saves under another name what it would have left in place" (
+  act: Act,
+  seed: Int,
+  occupant: Occupant,
+  wrong_tile: u8,
+) with scenarios {
+  set_time_limit(120s)
+  with_mosaic(() => {
+    write_file("m", Mishap.tile_run(700, 900, wrong_tile).befall(contents("m")))
+    match occupant {
+      :nothing => {}
+      :empty_file => write_file("out", "")
+      :other_mosaic => expect run_command("build out Été --degree 3").exit_code == 0
+      :ruined_mosaic => write_file("out", Mishap.tile_run(0, 25_292, 255).befall(contents("m")))
+    }
+
+    _ = expect_saved_as("{act.arguments} --seed {seed}", "out")
+  })
+}
+
+test "an output is saved even if no tile changed" with scenarios {
+  with_mosaic(() => {
+    expect expect_saved_as("repaint m --percent 0 --seed 1", "out").stdout.contains("Changed 0 of")
+  })
+}
+
+test "a write-protected mosaic can be a source, but not an output" with scenarios {
+  act = each(Act.all)
+  with_mosaic(() => {
+    clean = contents("m")
+    write_protect("m")
+    expect run_command("{act.arguments} --output out").exit_code == 0
+    expect run_command("scratch out").exit_code == 0
+    expect run_command("scratch out --output m") == refused("\"m\": access is denied")
+    expect run_command("{act.arguments} --output m") == refused("\"m\": access is denied")
+    expect contents("m") == clean
+  })
+}
+
+const output_wont_replace =
+  "--output won't replace the file, which isn't a mosaic of the exact size with an undamaged "
+    + "header: you can remove it or choose another name"
+
+test "an output replaces only an empty file or a mosaic" (mishap: Mishap) with scenarios {
+  set_time_limit(120s)
+  with_mosaic(() => {
+    whole = contents("m")
+    bytes = mishap.befall(whole)
+    write_file("out", bytes)
+    if bytes.is_empty() or (bytes.size == 25_292 and bytes[..643] == whole[..643]) {
+      _ = expect_saved_as("scratch m --seed 1", "out")
+    } else {
+      before = all_files()
+      expect run_command("scratch m --output out") == refused(output_wont_replace)
+      expect all_files() == before
+    }
+  })
+}
+
+test "a command with an output that's refused makes and changes no file" with scenarios {
+  with_mosaic(() => {
+    write_file("folder/notes", "precious")
+    write_file("old", contents("m"))
+    before = all_files()
+    for (command, message) in [
+      ("scratch m --output notes", output_wont_replace[..]),
+      ("scratch m --output folder", "\"folder\": it's a folder"),
+      ("scratch m --output missing/copy", "\"missing/copy\": no such file or folder"),
+      ("scratch x --output old", "\"x\": no such file or folder"),
+      ("scratch notes --output old", "the file isn't a mosaic"),
+      ("splash m --letter 11 --output new", "the inscription has only 10 letters"),
+      ("forge m 'Carpe noctem' --output old", "the inscription has only 10 letters"),
+    ] {
+      expect run_command(command) == refused(message) and all_files() == before
+    }
+
+    for command in [
+      "scratch m --output",
+      "scratch m --output ''",
+      "scratch m --count 0 --output new",
+      "build m Veni --output new",
+      "show m --output new",
+      "ask m 1 --output new",
+      "read m --output new",
+    ] {
+      result = run_command(command)
+      expect result.exit_code == 2 and result.stdout.is_empty() and all_files() == before
+    }
+  })
+}

@@ -25,6 +25,7 @@ pub data Build {
 pub data Scratch {
   count: Count = 12,  // how many scratches
   seed: Int?,         // repeat the random choices of an earlier run
+  output: cli.File?,  // save the result as NAME, and leave FILE as it is
 }
 
 pub data Splash {
@@ -32,16 +33,19 @@ pub data Splash {
   radius: Radius = 14,  // the size of each, in tiles
   letter: Position?,    // aim the first one at this letter
   seed: Int?,           // repeat the random choices of an earlier run
+  output: cli.File?,    // save the result as NAME, and leave FILE as it is
 }
 
 pub data Repaint {
   percent: Percent = 20,  // how much of the mosaic
   seed: Int?,             // repeat the random choices of an earlier run
+  output: cli.File?,      // save the result as NAME, and leave FILE as it is
 }
 
 pub data Forge {
   percent: Percent = 65,  // how much of the mosaic
   seed: Int?,             // repeat the random choices of an earlier run
+  output: cli.File?,      // save the result as NAME, and leave FILE as it is
 }
 
 pub data Ask {
@@ -67,5 +71,9 @@ pub type Position = Int where it >= 1, "counts from 1"
 type Count = Int where 1 <= it <= 1000  // That many scratches leave hardly a tile.
 
 pub Command is cli.Cli
+Scratch is cli.Cli { output as "--output NAME" }
+Splash is cli.Cli { output as "--output NAME" }
+Repaint is cli.Cli { output as "--output NAME" }
+Forge is cli.Cli { output as "--output NAME" }
 Ask is cli.Cli { detail as "--detail" }
 Restore is cli.Cli { detail as "--detail" }

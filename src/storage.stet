@@ -9,8 +9,12 @@ pub type Reader { file: io.File, pub readonly header: Header }
 // The system won't let a file be as large as a mosaic is.
 pub type OverSystemLimit {}
 
-// The file has something in it, and isn't a mosaic, so it may be somebody's work.
-pub type WontReplace {}
+// The file has something in it, and isn't a mosaic, so it may be somebody's work. Each case
+// names what would have replaced it.
+pub table WontReplace | subject: Str {
+  by_build            | "build"
+  by_output           | "--output"
+}
 
 pub spec fn Reader.name(self) -> Str { @file.name }
 
@@ -22,6 +26,11 @@ pub spec fn is_file_of(contents: [u8], found: Header, tiles: [u8]) -> Bool {
 // Whether a file has a mosaic's exact size and an undamaged header, whatever its tiles hold.
 spec fn is_mosaic(contents: [u8]) -> Bool {
   contents.size == file_size and any found: Header { found.is_start_of(contents) }
+}
+
+// Whether a file is missing, empty or a mosaic, so that nobody's work is lost with it.
+spec fn is_replaceable(had: [u8]?) -> Bool {
+  if had is some(contents) { contents.is_empty() or is_mosaic(contents) } else { true }
 }
 
 pub fn open(path: Path) -> Reader {
@@ -82,12 +91,15 @@ pub fn load(path: Path) -> (Header, List<u8>) {
     }
   }
 
-  contents = io.read(path, max_bytes: file_size) catch io.Error { reason: :too_large, .. } {
-    fail Flaw.too_large
-  }
-
+  contents = read_contents(path)
   found = header.decode(contents, contents.size)
   (found, copy contents[header.size..])
+}
+
+fn read_contents(path: Path) -> List<u8> {
+  io.read(path, max_bytes: file_size) catch io.Error { reason: :too_large, .. } {
+    fail Flaw.too_large
+  }
 }
 
 // Saves a new mosaic. It may replace an older one, whatever its tiles hold, but no other contents.
@@ -100,44 +112,63 @@ pub fn create(path: Path, new_header: Header, tiles: [u8]) {
 
   io.update(path, max_bytes: file_size, had => {
     // Nobody's work is lost.
-    claim if succeeds and had is some(contents) { contents.is_empty() or is_mosaic(contents) }
+    claim if succeeds { is_replaceable(had) }
 
     // Nothing else is refused, so no damage to the tiles stands in the way.
-    claim if fails {
-      had is some(contents) and not contents.is_empty() and not is_mosaic(contents)
-    }
+    claim if fails { not is_replaceable(had) }
 
     claim if succeeds and tiles.size == tile_count { is_file_of(result, new_header, tiles) }
 
-    if had is some(before) and not before.is_empty() {
-      _ = header.decode(before, before.size) catch Flaw(_) { fail WontReplace {} }
-    }
-
+    check_replaceable(had, :by_build)
     concat([new_header.encode(), tiles])
   }) catch io.Error { reason: :too_large, .. } {
-    fail_too_large(path, WontReplace {})
+    fail_too_large(path, WontReplace.by_build)
   }
 }
 
-// Lets `change` edit a mosaic's tiles but not its header, and returns what that returned.
+fn check_replaceable(had: [u8]?, refusal: WontReplace) {
+  if had is some(contents) and not contents.is_empty() {
+    _ = header.decode(contents, contents.size) catch Flaw(_) { fail refusal }
+  }
+}
+
+// Lets `change` edit a mosaic's tiles but not its header, and returns what that returned. The
+// result is saved as `output`, or in place if there's none.
+//
+// The mosaic is read during the turn at the file that's saved. So if `output` leads to the mosaic
+// itself, this is a change in place like any other, and the paths needn't be compared.
 pub fn change_tiles<T: Owned, E>(
   path: Path,
+  output: Path?,
   change: readonly fn(Header, edit [u8]) -> T fails E,
 ) -> T {
   claim never uses files except [files.read, io.update]
-  claim before io.update(to, _, _, _) { to == path and not io.update called }
+  claim before io.update(to, _, _, _) { to == (output else path) and not io.update called }
 
   var outcome: T? = none
-  io.update(path, max_bytes: file_size, had => {
-    claim if succeeds { had is some(contents) and is_same_mosaic(contents, result) }
+  io.update(output else path, max_bytes: file_size, had => {
+    claim if succeeds and output is none { had is some(before) and is_same_mosaic(before, result) }
 
-    before = had else fail io.error(path, :missing)
-    found = header.decode(before, before.size)
-    var after = copy before
-    outcome = change(found, edit after[header.size..])
-    after
+    // Under another name, nobody's work is lost, and the header and size are the source's.
+    claim if succeeds and output is not none {
+      is_replaceable(had)
+        and any io.read(from, _) returned before { from == path and is_same_mosaic(before, result) }
+    }
+
+    var contents = if output is none {
+      copy (had else fail io.error(path, :missing))
+    } else {
+      read_contents(path)
+    }
+
+    found = header.decode(contents, contents.size)
+    if output is not none { check_replaceable(had, :by_output) }
+    outcome = change(found, edit contents[header.size..])
+    contents
   }) catch io.Error { reason: :too_large, .. } {
-    fail_too_large(path, Flaw.too_large)
+    other = output else fail_too_large(path, Flaw.too_large)
+    _ = load(path)  // A flaw in the source comes first here too, since the two may be one file.
+    fail_too_large(other, WontReplace.by_output)
   }
 
   outcome else panic("an update only succeeds after its closure has")
