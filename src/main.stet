@@ -363,7 +363,7 @@ fn restore(path: Path, settings: options.Restore) -> u8 {
   (found, done) = if settings.dry_run {
     rehearse(path, settings, seed)
   } else {
-    restore_in_place(path, settings, seed)
+    restore_and_save(path, settings, seed)
   }
 
   Console.print(report.restoration(found, done, seed, settings.detail, settings.dry_run))
@@ -379,9 +379,9 @@ fn rehearse(path: Path, settings: options.Restore, seed: Int) -> (Header, Restor
   (found, plan_for(found, settings, seed).restore(tiles))
 }
 
-// All of the passes are made in one turn at the file, so no vandal's work can come between them.
-fn restore_in_place(path: Path, settings: options.Restore, seed: Int) -> (Header, Restoration) {
-  storage.change_tiles(path, none, (found, edit tiles) => {
+// All of the passes are made in one turn at the file that's saved, so no vandal's work is lost.
+fn restore_and_save(path: Path, settings: options.Restore, seed: Int) -> (Header, Restoration) {
+  storage.change_tiles(path, settings.output?.path(), (found, edit tiles) => {
     // The tiles that are handed over to be saved are the ones that are reported.
     claim tiles == result.1.tiles
 

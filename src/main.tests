@@ -1043,3 +1043,58 @@ test "a command with an output that's refused makes and changes no file" with sc
     }
   })
 }
+
+test "a wall, its forgery and a restoration are kept side by side" with scenarios {
+  set_time_limit(120s)
+  with_mosaic(() => {
+    expect expect_saved_as("forge m 'Carpe nox' --percent 90 --seed 3", "fake").stdout
+      .ends_with("Changed 20,793 of 24,649 tiles (84.4%), shown as dots. Seed 3.\n")
+    for (arguments, name, seed, count, percent, text) in [
+      ("fake --lines 3", "mended", 4, "2,331", "9.5", "Carpe nox "),
+      ("m --lines 1", "mended", 5, "0", "0.0", "Carpe diem"),
+      ("fake --lines 1", "./fake", 6, "2,331", "9.5", "Carpe nox "),
+    ] {
+      result = run_command("restore {arguments} --detail brief --seed {seed} --output {name}")
+      expect result == restored(0, [
+        "Pass 1: changed {count} tiles, and 0 had no majority.",
+        "Changed {count} of 24,649 tiles ({percent}%). Seed {seed}.",
+        "The result is whole, and says:",
+        text,
+      ])
+      expect run_command("read {name} --seed 1") == CommandResult {
+        stdout: "{text}\n\nAnswered 10 of 10 letters. Seed 1.\n{report.caution}\n",
+      }
+
+      expect run_command("build whole '{text}'").exit_code == 0
+      expect contents(name.trim_prefix("./")) == contents("whole")
+    }
+  })
+}
+
+test "a restoration that isn't whole is saved under another name too" with scenarios {
+  set_time_limit(120s)
+  with_mosaic(() => {
+    expect run_command("build m Veni --degree 78").exit_code == 0
+    expect run_command("repaint m --percent 24 --seed 1").exit_code == 0
+    expect expect_saved_as("restore m --lines 1 --passes 1 --seed 1", "out").exit_code == 1
+  })
+}
+
+test "a dry run saves no output, and a real run doesn't replace notes" with scenarios {
+  set_time_limit(120s)
+  with_one_wrong_tile(() => {
+    before = all_files()
+    dry = run_command("{quick_restore} --dry-run --output out")
+    expect dry.exit_code == 0 and dry == run_command("{quick_restore} --dry-run")
+    expect run_command("{quick_restore} --output notes") == refused(output_wont_replace)
+    expect all_files() == before
+  })
+}
+
+test "each command that takes an output has it in its help" with scenarios {
+  with_mosaic(() => {
+    for command in ["scratch", "splash", "repaint", "forge", "restore"] {
+      expect run_command("{command} --help").stdout.contains("--output NAME")
+    }
+  })
+}

@@ -65,6 +65,7 @@ pub data Restore {
   dry_run: Bool,                // report what it would do, and save nothing
   detail: ChangeDetail = :map,  // how to show the changed tiles
   seed: Int?,                   // repeat the random choices of an earlier run
+  output: cli.File?,            // save the result as NAME, and leave FILE as it is
 }
 
 pub type Position = Int where it >= 1, "counts from 1"
@@ -76,4 +77,4 @@ Splash is cli.Cli { output as "--output NAME" }
 Repaint is cli.Cli { output as "--output NAME" }
 Forge is cli.Cli { output as "--output NAME" }
 Ask is cli.Cli { detail as "--detail" }
-Restore is cli.Cli { detail as "--detail" }
+Restore is cli.Cli { detail as "--detail", output as "--output NAME" }
