@@ -1098,3 +1098,48 @@ test "each command that takes an output has it in its help" with scenarios {
     }
   })
 }
+
+test "an output that's the file itself is changed or refused as it is in place" (mishap: Mishap)
+    with scenarios {
+  set_time_limit(120s)
+  with_mosaic(() => {
+    bytes = mishap.befall(contents("m"))
+    write_file("m", bytes)
+    in_place = run_command("scratch m --seed 1")
+    expected = all_files()
+    write_file("m", bytes)
+    expect run_command("scratch m --seed 1 --output ./m") == in_place and all_files() == expected
+  })
+}
+
+test "whatever fails, an output is saved wholly or not at all" with scenarios {
+  set_time_limit(120s)
+  name = each("new", "old")
+  with_mosaic(() => {
+    expect run_command("build old Veni").exit_code == 0
+    check_all_or_nothing("splash m --seed 1 --output {name}")
+  })
+}
+
+test "an output that can't be saved has no report, and leaves no file" with scenarios {
+  is_full = each(true, false)
+  with_mosaic(() => {
+    before = all_files()
+    scenarios.main_host().edit_disk((edit disk) => {
+      if is_full { disk.free_bytes = 4096 } else { disk.max_file_size = 4096 }
+    })
+
+    result = run_command("scratch m --output out")
+    expect result.exit_code == 2 and result.stdout.is_empty() and all_files() == before
+    expect result != refused(output_wont_replace)
+  })
+}
+
+test "a command with an output loses no work of another that runs at once" with scenarios {
+  set_time_limit(120s)
+  (name, other) = each(("./m", "m"), ("out", "out"), ("out", "m"))
+  with_mosaic(() => {
+    expect run_command("build out Veni").exit_code == 0
+    check_concurrent("scratch m --seed 1 --output {name}", "splash {other} --seed 1")
+  })
+}

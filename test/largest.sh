@@ -26,7 +26,10 @@ grep -qF "Answer: '$(tail -c 5 text)', by 15 of 15 lines." out
 
 # Every line that's drawn is close to its limit, so this takes more than one pass.
 "$PROGRAM" repaint wall --percent 10 --seed 2 > out
+"$PROGRAM" restore wall --lines 15 --passes 20 --seed 1 --output mended > elsewhere
 "$PROGRAM" restore wall --lines 15 --passes 20 --seed 1 > out
+cmp wall mended
+cmp out elsewhere
 grep -q '^Pass 2: ' out
 tail -n 4 out | head -n 1 | cmp - text
 

@@ -47,6 +47,34 @@ expect_text out 'Pass 2: '
 cmp out foretold
 cmp wall built
 
+# An output that leads to the file itself works in place, and a symbolic link stays one.
+expect_exit 0 "$PROGRAM" scratch wall --seed 1
+mv wall scratched
+ln -s wall soft
+ln -s . here
+for source in wall soft; do
+  for name in wall ./wall kept/../wall "$PWD/wall" here/wall soft; do
+    cp built wall
+    expect_exit 0 "$PROGRAM" scratch "$source" --seed 1 --output "$name"
+    cmp wall scratched
+    test -L soft
+  done
+done
+
+# Any other name leaves the file as it is, even a hard link to it.
+cp built wall
+ln wall hard
+ln -s kept/target pointer
+for name in hard kept/wall pointer; do
+  expect_exit 0 "$PROGRAM" scratch --output "$name" wall --seed 1
+  cmp "$name" scratched
+  cmp wall built
+done
+cmp kept/target scratched
+
+expect_exit 2 "$PROGRAM" scratch wall --output missing/copy
+test ! -e missing
+
 expect_exit 2 "$PROGRAM" ask missing 1
 expect_text err 'no such file or folder'
 
