@@ -67,6 +67,20 @@ fn run(command: Command) -> u8 {
     storage.create never called and storage.change_tiles never called
   }
 
+  // A change starts from FILE, and if there's a NAME, that's the only path that it's saved to.
+  claim storage.create.calls.size <= if command is :build(_, _, _) { 1 } else { 0 }
+  claim storage.change_tiles.calls.size <= 1
+  claim before storage.change_tiles(from, to, _) {
+    match command {
+      :scratch(file, settings) => from == file.path() and to == settings.output?.path()
+      :splash(file, settings) => from == file.path() and to == settings.output?.path()
+      :repaint(file, settings) => from == file.path() and to == settings.output?.path()
+      :forge(file, _, settings) => from == file.path() and to == settings.output?.path()
+      :restore(file, settings) => from == file.path() and to == settings.output?.path()
+      else => false
+    }
+  }
+
   claim if succeeds and command is :ask(_, _, _) | :read(_, _) | :restore(_, _) { has_cautioned() }
 
   // What's proved of these four holds of the commands, down to their exit codes.
@@ -173,7 +187,7 @@ fn repaint(path: Path, settings: options.Repaint) {
 fn forge(path: Path, text: Str, settings: options.Forge) {
   // The tiles that it swaps in are from a forgery of the text, made for the file's own header.
   claim before vandal.forge(_, _, _, forgery) {
-    last header.decode returned found
+    last storage.source_header returned found
       and any decode_text returned letters { is_forgery(forgery, found, letters) }
   }
 
@@ -215,6 +229,8 @@ fn vandalise<E>(
   requested_seed: Int?,
   act: readonly fn(Header, edit [u8], edit random.Rng) fails E,
 ) {
+  claim before Console.print(_) { storage.change_tiles returned _ }
+
   seed = choose_seed(requested_seed)
   changed = storage.change_tiles(path, output, (found, edit tiles) => {
     before = copy tiles
@@ -349,7 +365,7 @@ fn restore(path: Path, settings: options.Restore) -> u8 {
   // Dry or not, it reports the same plan's work, and calls the result whole exactly when it is.
   claim if succeeds {
     last choose_seed returned seed
-      and last header.decode returned found
+      and last storage.source_header returned found
       and last Plan.restore(plan, _) returned done
       and plan
         == Plan { degree: found.degree, lines: settings.lines, passes: settings.passes, seed }

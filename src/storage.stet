@@ -92,7 +92,7 @@ pub fn load(path: Path) -> (Header, List<u8>) {
   }
 
   contents = read_contents(path)
-  found = header.decode(contents, contents.size)
+  found = source_header(contents)
   (found, copy contents[header.size..])
 }
 
@@ -101,6 +101,10 @@ fn read_contents(path: Path) -> List<u8> {
     fail Flaw.too_large
   }
 }
+
+// Reads the header of the mosaic that a command works from. Claims name this, to tell that header
+// from the one in a file that's being replaced.
+fn source_header(contents: [u8]) -> Header { header.decode(contents, contents.size) }
 
 // Saves a new mosaic. It may replace an older one, whatever its tiles hold, but no other contents.
 pub fn create(path: Path, new_header: Header, tiles: [u8]) {
@@ -161,7 +165,7 @@ pub fn change_tiles<T: Owned, E>(
       read_contents(path)
     }
 
-    found = header.decode(contents, contents.size)
+    found = source_header(contents)
     if output is not none { check_replaceable(had, :by_output) }
     outcome = change(found, edit contents[header.size..])
     contents
