@@ -41,15 +41,15 @@ More random damage would make the restorer decline. Cunning damage fools it, so 
 
 A mosaic is *whole* when all its tiles are the values of one polynomial of at most its degree. Whole
 doesn't mean genuine. This finishes the forger's work, maps the tiles that it changed, and reports a
-whole mosaic that says "Carpe nox":
+whole mosaic that says "Carpe nox". It saves that as `mended`, and keeps the damaged wall beside it:
 
-    ./mosaic restore wall --seed 1
+    ./mosaic restore wall --seed 1 --output mended
 
 | Command | What it does |
 |-|-|
 | `build FILE [TEXT]` | Hides TEXT, or standard input, in a new mosaic. `--degree` trades room for resilience. |
 | `show FILE` | Draws the mosaic, in colour on a terminal that has 256 colours. |
-| `scratch`, `splash` or `repaint FILE` | Damages the file in place, and maps the tiles that changed. |
+| `scratch`, `splash` or `repaint FILE` | Damages the mosaic, and maps the tiles that changed. |
 | `forge FILE TEXT` | Swaps in tiles from a mosaic that says something else. |
 | `ask FILE LETTER` | Recovers one letter, counting from 1. `--detail list` gives each tile's place and value. |
 | `read FILE` | Asks for every letter in turn, and puts ░ for those with no majority. |
@@ -64,6 +64,12 @@ To every command, a mosaic is a file that has a mosaic's exact size, 25,292 byte
 header, whatever its tiles hold. `build` makes a new file, fills an empty one or replaces a mosaic,
 without asking, and refuses any other file. So it won't replace a mosaic that's been cut short or
 added to, or has a damaged header. Remove that by hand, or choose another name.
+
+`scratch`, `splash`, `repaint`, `forge` and `restore` work in place. With `--output NAME`, they save
+the same result as NAME, with the same report and exit code, and only read FILE, which may be
+write-protected. If NAME is FILE itself, or a symbolic link to it, they still work in place. As for
+`build`, NAME may be new, empty or a mosaic, which is replaced without asking, and any other file is
+refused. A missing folder isn't created, and a dry run saves nothing even with `--output`.
 
 ## How it works
 
@@ -121,10 +127,12 @@ text, degree and choice of lines, and for any damage to the tiles.
   an error.
 - **Forgeries.** `forge` takes its tiles from a mosaic that says its text, and then only spaces.
 - **Other files.** `show`, `ask` and `read` change no file, and the other commands write only
-  through two functions. If the file that those are given has something in it, they hand over new
+  through two functions. If the file that those save to has something in it, they hand over new
   contents to be saved only if it has a mosaic's exact size and an undamaged header. After vandalism
-  or restoring, it has the same header and size. Once `build` has read a mosaic, it hands over the
+  or restoring, those have FILE's header and size. Once `build` has read a mosaic, it hands over the
   new one, whatever the old tiles hold.
+- **With `--output`,** a command saves at most once, to the path NAME and no other, and prints no
+  report if that fails.
 - **No crashes** in the encoder, the reader of a header, a query or the making of its report.
 
 The proofs about `ask` and `read` take it that the file has the header and the size that it was
@@ -143,6 +151,9 @@ there, and in src/mending.stet and src/wholeness.stet.
   that commands that run at once take turns. So is that a disk's failure isn't blamed on the mosaic.
 - That `build` reads the whole of an older mosaic, and the rest of a refusal: its wording, that it
   prints nothing else, and that it leaves no other file behind.
+- That `--output` gives the same bytes, report and exit code as working in place. So is where a path
+  leads: that another spelling of FILE or a symbolic link to it works in place, and that saving to
+  any other name, even a hard link, leaves FILE as it is. So is that FILE may be write-protected.
 - That the lines are random, and that a seed repeats them.
 - That opening a mosaic reads only its header, and fetching a tile only that tile. A script checks
   what `ask` reads against the kernel's count.
