@@ -96,18 +96,19 @@ cores, that takes from 0.2 s for an undamaged mosaic to 1.5 s for a ruined one.
 
 ## What's proved
 
-The two main promises are proved from the text that's hidden to the letter that's printed, for every
-text, degree and choice of lines, and for any damage to the tiles.
+These hold for every text, degree and choice of lines, and for any damage to the tiles. The proofs
+stop short of the disk: that a result really is saved is only tested, for every command.
 
-- **Building.** The mosaic that `build` hands over to be saved has each letter at its point, and is
-  a polynomial of the header's degree along every line. Its header reads back as it was written.
+- **Building.** The mosaic that `build` makes has each letter at its point, and is a polynomial of
+  at most the header's degree along every line. Its header reads back as it was written.
 - **An untouched mosaic gives back every letter,** by `ask` and by `read`.
 - **If most of a query's lines are within their correction limit, the restorer answers, and with the
   right letter,** whatever was done to the other tiles. This includes that the decoder always finds
   the correction.
 - **Without a majority, it declines.** The vote gives a letter exactly when more than half of the
-  lines vote for it. Otherwise `ask` says so, `read` leaves a gap, and the exit code is 1. That a
-  line only votes for a polynomial that it's within the limit of is checked on every call.
+  lines vote for it. Otherwise `ask` says so, `read` leaves a gap, and the exit code is 1. A line
+  has no vote if its correction would change more tiles than the limit, which is checked on every
+  call.
 - **The lines.** A query has as many lines as were asked for. They start at the letter's point,
   share no other tile, and hold the tiles that the file has there. It asks for 156 tiles for each
   line and none that's off them, which is under a tenth of the mosaic. `ask` fetches just that many
@@ -118,26 +119,24 @@ text, degree and choice of lines, and for any damage to the tiles.
   was built. There's at least one pass, and they stop just when one leaves the mosaic whole, changes
   nothing or is the last that's allowed.
 - **`restore` calls its result whole, and exits with 0, exactly when it is:** when every tile is the
-  value of one polynomial in x and y, of at most the mosaic's total degree. That such a polynomial
-  is always found is proved, and one that's found is checked against every tile on every call.
-- **A dry run changes no file.** Dry or not, the report is made from the same passes, which depend
-  only on the tiles, the degree, the options and the seed. A real run passes the tiles that it
-  reports to the function that saves, which it calls once, and prints no report if that fails.
+  value of one polynomial in x and y, of at most the mosaic's total degree. If there's such a
+  polynomial, it's always found. What's found is checked against every tile on every call.
+- **A dry run changes no file.** Dry or not, the passes that are reported depend only on the tiles,
+  the degree, the options and the seed.
 - **The caution** ends the last thing that `ask`, `read` or `restore` prints, unless it fails with
   an error.
-- **Forgeries.** `forge` takes its tiles from a mosaic that says its text, and then only spaces.
-- **Other files.** `show`, `ask` and `read` change no file, and the other commands write only
-  through two functions. If the file that those save to has something in it, they hand over new
-  contents to be saved only if it has a mosaic's exact size and an undamaged header. After vandalism
-  or restoring, those have FILE's header and size. Once `build` has read a mosaic, it hands over the
-  new one, whatever the old tiles hold.
-- **With `--output`,** a command saves at most once, to the path NAME and no other, and prints no
-  report if that fails.
-- **No crashes** in the encoder, the reader of a header, a query or the making of its report.
+- **Forgeries.** `forge` prepares a mosaic that says its text, and then only spaces. Swapping in that
+  mosaic's tiles is only tested.
+- **Other files.** `show`, `ask` and `read` change no file. No command tries to replace a file that
+  it finds something in, unless that's a mosaic. Vandalism and restoring keep FILE's header and size.
+  `build` never refuses a mosaic because of what its tiles hold.
+- **With `--output`,** a command tries to save at most once, to the path NAME and no other.
+- **No crashes** in the encoder, the reader of a header, a query or the making of a query's report.
+  The other rules don't rule out a crash elsewhere, as in `restore`'s report.
 
-The proofs about `ask` and `read` take it that the file has the header and the size that it was
-built with, that it doesn't change while it's read, and that reading it doesn't fail. They start
-once the command line is parsed, and stop at the text that's passed on to be printed.
+The proofs start once the command line is parsed, and stop at the text that's passed on to be
+printed. Those about `ask` and `read` assume that the file has the header and the size that it was
+built with, that it doesn't change while it's read, and that reading it doesn't fail.
 
 The main claims are on `build`, `ask` and `read_all` in src/main.stet, in terms that
 src/recovery.stet defines. The algebra is in src/proofs/. Those about restoring are on `restore`
@@ -147,8 +146,10 @@ there, and in src/mending.stet and src/wholeness.stet.
 
 - Parsing the command line, taking the text from it or from standard input, and choosing the degree.
   So is that `build` accepts every text that fits.
-- Saving: that the contents reach the file, that a crash leaves the old mosaic or the new one, and
-  that commands that run at once take turns. So is that a disk's failure isn't blamed on the mosaic.
+- Saving: that the vandals and a real `restore` save the tiles that they report, and print no report
+  if the save fails. So is that the contents reach the file, that a crash leaves the old mosaic or
+  the new one, that commands that run at once take turns, and that a disk's failure isn't blamed on
+  the mosaic.
 - That `build` reads the whole of an older mosaic, and the rest of a refusal: its wording, that it
   prints nothing else, and that it leaves no other file behind.
 - That `--output` gives the same bytes, report and exit code as working in place. So is where a path
