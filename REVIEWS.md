@@ -55,3 +55,57 @@ I saw each of these. None breaks a rule in SPEC.md or NOTES.md.
 - A limit on file size, a full or closed standard output, and `read a | build a`.
 
 I couldn't try write protection, since the review ran as root.
+
+## 2027-01-06, at 3bb2bb3
+
+A second look at the same code, where the review above didn't go. One new bug, which needs a failing
+disk. The bug above still happens.
+
+### Bug: a save that's reported as failed can still have replaced the file
+
+Here `strace` makes the disk fail at the command's second sync:
+
+    mosaic build a 'Carpe diem'; mosaic build b 'Other text'
+    strace -o /dev/null -e inject=fsync:error=EIO:when=2 mosaic scratch a --seed 1 --output b
+    mosaic read b
+
+- **Right answer:** the ticket says that "a save that fails gives exit code 2 and no report, and no
+  file is made or changed". So either `b` still says "Other text", or the command doesn't pass this
+  off as a failed save, and says that `b` was replaced.
+- **What it did:** exits with 2 and no report, and says only `"b": the system reported an error`.
+  But `b` now says "Carpe diem" (3 runs of 3).
+- A new NAME is made in the same way, and `build`, `restore` and vandalism in place change FILE. So
+  trying again adds to the damage: two "failed" runs of `repaint a --percent 35`, with seeds 1 and
+  2, left no letter that `read` could give.
+
+### For the owner to decide
+
+1. **Protecting a wall while `restore` runs is silently undone.** After `chmod 444` or `chmod 600`,
+   half a second in, the wall is still replaced, its mode is 644 again, and the exit code is 0.
+2. **One large splash gives a wrong answer by every line.** On "Carpe diem", after
+   `splash --count 1 --letter 1 --radius 60 --seed 1`, `ask` gives U+0098 for letter 1 by 7 of 7
+   lines, and exits with 0. Seeds 2 to 5 give their paint too. The caution allows it, but as with
+   item 1 above, README.md's example suggests that only cunning damage fools the restorer.
+3. **A `cp` over a wall during `ask` mixes the two.** With "Ñandú" copied over "Café", letter 1 was
+   'é' by 7 of 7 lines. README.md names this gap, and I had to slow `ask` down to meet it. A `build`
+   over the wall at that moment does no harm.
+4. **Ctrl-C during `restore` leaves an empty hidden file,** `.NAME.….saving~`. The next save to that
+   name removes it. A few kinds of disk error leave one too.
+
+### What else I tried, and found right
+
+- Write protection, without root's right to override it: FILE, NAME, links to them and their
+  folders. Also files and folders that can't be read, and strict umasks.
+- 516 runs of `scratch`, `build`, `ask` and `read` with one file call failing. Apart from the bug
+  and item 4, each gave the usual result, or exited with 2 and changed nothing.
+- 300 reports of `ask` after mixed vandalism, at degrees from 0 to 78. The lists, maps, strips,
+  corrections and votes matched a separate model, and the printed seed repeated each. Over 1,500
+  seeds, all 158 directions were drawn about evenly.
+- `show` on a pseudo-terminal, tile by tile at widths from 0 to 300, and under nine colour settings.
+- Texts that look like options, options before FILE or given twice, extreme seeds and positions, the
+  vandals' largest options, text typed at a terminal, and names of 255 bytes or that aren't UTF-8.
+- Forging with 29 to 157 different letters beyond ASCII, forgeries of about half the wall, and
+  edited headers that have a correct checksum.
+- Signals during `restore`, pausing it while a vandal waits, removing its file, and cutting a file
+  short during `ask`. A pipe as FILE works for `--output` and a dry run, and `ask` and `read` refuse
+  it and say why.
