@@ -1,11 +1,7 @@
 # Notes
 
 ## Open questions
-- Should `--output` replace a file that isn't a mosaic? Its ticket says that a NAME that's already
-  there is replaced without asking, but rules 6 and 7 protect such a file. They're kept, so NAME has
-  to be new, empty or a mosaic, as for `build`.
-- Should `restore --dry-run --output NAME` be refused? It's accepted, and is just a dry run (rule
-  11), which neither saves NAME nor looks at it.
+None.
 
 ## Rules that must always hold
 1. An untouched mosaic gives back every letter exactly.
@@ -66,7 +62,7 @@
 - `restore` saves once, whole or not, and other commands that save to that file wait until it has.
   If it works in place and no tile ends up different, the file isn't replaced, but it still has to
   be writable.
-- A dry run doesn't wait for its turn, and doesn't find out whether a save would fail. It refuses a
-  file that isn't a mosaic in the same words as a real run.
+- A dry run doesn't wait for its turn, doesn't look at NAME, and doesn't find out whether a save
+  would fail. It refuses a file that isn't a mosaic in the same words as a real run.
 - The lines of a pass depend on the seed and the pass's number. So `--passes 1`, run again with the
   same seed, draws the first pass's lines again, and not the second's.
