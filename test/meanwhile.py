@@ -1,0 +1,59 @@
+#!/usr/bin/env python3
+# Changes things around a wall while a real `restore` holds the turn at it.
+import contextlib
+import glob
+import os
+import pathlib
+import signal
+import subprocess
+import time
+
+program = os.environ["PROGRAM"]
+
+
+def start(*arguments):
+    return subprocess.Popen([program, *arguments], stdout=subprocess.DEVNULL)
+
+
+def run(*arguments):
+    assert start(*arguments).wait() == 0, arguments
+
+
+def contents(name):
+    return pathlib.Path(name).read_bytes()
+
+
+def move_link(name, target):
+    os.symlink(target, "moving")
+    os.replace("moving", name)
+
+
+# Holds a restoration still while it has the turn at this file, and then expects it to finish.
+@contextlib.contextmanager
+def restoring(name):
+    child = start("restore", name, "--lines", "3", "--seed", "1")
+    while not glob.glob(f".{name}.*.saving~"):
+        assert child.poll() is None
+        time.sleep(0.001)
+    child.send_signal(signal.SIGSTOP)
+    try:
+        yield
+    finally:
+        child.send_signal(signal.SIGCONT)
+    assert child.wait() == 0
+
+
+# A link that's both FILE and NAME is moved while a vandal waits for its turn.
+run("build", "a", "Carpe diem")
+run("build", "b", "Other text")
+run("scratch", "a", "--seed", "1", "--output", "a-scratched")
+run("scratch", "b", "--seed", "1", "--output", "b-scratched")
+a, b = contents("a"), contents("b")
+move_link("cur", "a")
+with restoring("a"):
+    vandal = start("scratch", "cur", "--seed", "1", "--output", "cur")
+    time.sleep(1)
+    move_link("cur", "b")
+assert vandal.wait() == 0
+in_place = [(contents("a-scratched"), b), (a, contents("b-scratched"))]
+assert (contents("a"), contents("b")) in in_place, "a wall was lost"
