@@ -1,5 +1,6 @@
 // These tests run the real main on a simulated machine.
 import file_details
+import sim
 import server/scenarios {
   CommandResult, check_all_or_nothing, check_concurrent, read_file, read_file_bytes, run_command,
   write_file,
@@ -1141,5 +1142,72 @@ test "a command with an output loses no work of another that runs at once" with 
   with_mosaic(() => {
     expect run_command("build out Veni").exit_code == 0
     check_concurrent("scratch m --seed 1 --output {name}", "splash {other} --seed 1")
+  })
+}
+
+// Runs a command once for each of its file operations, with `meanwhile` just before that operation.
+// `prepare` comes before each run, and `judge` gets the result.
+fn at_each_operation(
+  command: Str,
+  prepare: fn(),
+  meanwhile: concurrent fn(),
+  judge: fn(CommandResult),
+) {
+  var operation = 1
+  loop {
+    prepare()
+    (result, happened) =
+      sim.pause_at_file_operation(operation, 1m, () => run_command(command), _ => meanwhile())
+    if happened is none { break }
+    judge(result)
+    operation += 1
+  }
+
+  expect operation > 1
+}
+
+// Makes a symbolic link, or moves one.
+fn link(name: Path, target: Path) {
+  scenarios.main_host().edit_disk((edit disk) => {
+    with Fs, Disk, FileInfo, FileControl = edit disk {
+      file_details.make_symlink(target, "new link") catch e { panic("{e}") }
+      expect Fs.rename(:path("new link"), :path(name)) is :done
+    }
+  })
+}
+
+// Points `cur` at the wall in this folder, and `room` at the folder.
+fn turn_links_to(folder: Path) {
+  link("cur", "{folder}/wall")
+  link("room", folder)
+}
+
+test "whenever a link moves, an output that's the file itself works in place or not at all"
+    with scenarios {
+  set_time_limit(120s)
+  (file, name) =
+    each(("cur", "cur"), ("cur", "./cur"), ("alias", "cur"), ("room/wall", "./room/wall"))
+  with_mosaic(() => {
+    expect run_command("build other 'Other text'").exit_code == 0
+    (a, b) = (contents("m"), contents("other"))
+    for wall in ["m", "other"] { expect run_command("scratch {wall} --seed 1").exit_code == 0 }
+    in_place = [(contents("m"), b), (a, contents("other"))]
+    link("alias", "cur")
+
+    at_each_operation(
+      "scratch {file} --seed 1 --output {name}",
+      () => {
+        write_file("a/wall", a)
+        write_file("b/wall", b)
+        turn_links_to("a")
+      },
+      () => turn_links_to("b"),
+      result => {
+        walls = (contents("a/wall"), contents("b/wall"))
+        is_in_place = result.exit_code == 0 and in_place.has(walls)
+        is_refused = result.exit_code == 2 and walls == (a, b)
+        expect is_in_place or is_refused
+      },
+    )
   })
 }

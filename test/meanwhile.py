@@ -57,3 +57,14 @@ with restoring("a"):
 assert vandal.wait() == 0
 in_place = [(contents("a-scratched"), b), (a, contents("b-scratched"))]
 assert (contents("a"), contents("b")) in in_place, "a wall was lost"
+
+# A link that only FILE goes through is moved, after the command has found that NAME is FILE.
+pathlib.Path("a").write_bytes(a)
+pathlib.Path("b").write_bytes(b)
+move_link("cur", "a")
+with restoring("a"):
+    vandal = start("scratch", "cur", "--seed", "1", "--output", "a")
+    time.sleep(1)
+    move_link("cur", "b")
+assert vandal.wait() == 0
+assert (contents("a"), contents("b")) in in_place, "a wall was lost"
