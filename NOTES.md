@@ -21,6 +21,7 @@ None.
 12. What `--output` saves as NAME is, byte for byte, what the same command and seed would have left
     in FILE without the option.
 13. Saving under another name never changes FILE.
+14. When NAME is FILE, no wall is ever replaced by another wall's tiles.
 
 ## Other rules
 - When `build` or `--output` refuses a file that isn't a mosaic, it exits with 2, prints nothing on
@@ -51,6 +52,8 @@ None.
 - A command that changes a mosaic saves a new file under its name, so another hard link to it keeps
   the old tiles. A symbolic link is followed.
 - To `--output`, a hard link to FILE is another name: it gets the result, and FILE stays as it is.
+- Whether NAME is FILE is settled when the command starts. A symbolic link to a wall that's moved
+  while the command waits or works doesn't change which wall is saved.
 - A new NAME has a new file's usual permissions, and not FILE's. An existing one keeps its own, and
   is refused if it's write-protected. If it already holds the result, it's left as it is.
 - With `--output`, a command waits for its turn at NAME, and then reads FILE as it was last saved.

@@ -155,6 +155,9 @@ there, and in src/mending.stet and src/wholeness.stet.
 - That `--output` gives the same bytes, report and exit code as working in place. So is where a path
   leads: that another spelling of FILE or a symbolic link to it works in place, and that saving to
   any other name, even a hard link, leaves FILE as it is. So is that FILE may be write-protected.
+- That no wall gets another's tiles when NAME is FILE and a link is moved, at any one moment. If the
+  two are spelled differently, they're compared by following each a dozen times, so a link that kept
+  moving exactly in step with that could still make them look like two files.
 - That the lines are random, and that a seed repeats them.
 - That opening a mosaic reads only its header, and fetching a tile only that tile. A script checks
   what `ask` reads against the kernel's count.

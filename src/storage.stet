@@ -3,6 +3,10 @@ import io
 import ./header { Flaw, Header, file_size }
 import ./plane { Point, tile_count }
 
+// Which of two paths to follow each time. This is Thue and Morse's sequence, which has no steady
+// beat for a link that keeps moving to fall in with.
+const order_of_looks = [0, 1, 1, 0, 1, 0, 0, 1, 1, 0, 0, 1, 0, 1, 1, 0, 1, 0, 0, 1, 0, 1, 1, 0]
+
 // An open mosaic, whose tiles stay on disk until they're asked for.
 pub type Reader { file: io.File, pub readonly header: Header }
 
@@ -139,8 +143,8 @@ fn check_replaceable(had: [u8]?, refusal: WontReplace) {
 // Lets `change` edit a mosaic's tiles but not its header, and returns what that returned. The
 // result is saved as `output`, or in place if there's none.
 //
-// The mosaic is read during the turn at the file that's saved. So if `output` leads to the mosaic
-// itself, this is a change in place like any other, and the paths needn't be compared.
+// The mosaic is read during the turn at the file that's saved. If that's the mosaic itself, it's
+// never looked up a second time, since a link may lead to another one by then.
 pub fn change_tiles<T: Owned, E>(
   path: Path,
   output: Path?,
@@ -149,33 +153,55 @@ pub fn change_tiles<T: Owned, E>(
   claim never uses files except [files.read, io.update]
   claim before io.update(to, _, _, _) { to == (output else path) and not io.update called }
 
+  is_in_place = if output is some(name) { is_same_place(path, name) } else { true }
   var outcome: T? = none
   io.update(output else path, max_bytes: file_size, had => {
-    claim if succeeds and output is none { had is some(before) and is_same_mosaic(before, result) }
+    claim if succeeds and is_in_place { had is some(before) and is_same_mosaic(before, result) }
 
     // Under another name, nobody's work is lost, and the header and size are the source's.
-    claim if succeeds and output is not none {
+    claim if succeeds and not is_in_place {
       is_replaceable(had)
         and any io.read(from, _) returned before { from == path and is_same_mosaic(before, result) }
     }
 
-    var contents = if output is none {
+    var contents = if is_in_place {
       copy (had else fail io.error(path, :missing))
     } else {
       read_contents(path)
     }
 
     found = source_header(contents)
-    if output is not none { check_replaceable(had, :by_output) }
+    if not is_in_place { check_replaceable(had, :by_output) }
     outcome = change(found, edit contents[header.size..])
     contents
   }) catch io.Error { reason: :too_large, .. } {
-    other = output else fail_too_large(path, Flaw.too_large)
-    _ = load(path)  // A flaw in the source comes first here too, since the two may be one file.
-    fail_too_large(other, WontReplace.by_output)
+    if is_in_place { fail_too_large(output else path, Flaw.too_large) }
+    _ = load(path)  // A flaw in the source comes first here too.
+    fail_too_large(output else path, WontReplace.by_output)
   }
 
   outcome else panic("an update only succeeds after its closure has")
+}
+
+// Whether two paths lead to the same name in the same folder, as two hard links don't.
+//
+// They can't both be followed in one step, so a link that moves in between makes one place look
+// like two. So each is followed several times, and any place that both have led to counts.
+fn is_same_place(first: Path, second: Path) -> Bool {
+  if first.display() == second.display() { return true }
+  var places = [Set<Text>(), Set<Text>()]
+  for which in order_of_looks {
+    place = io.real_path(if which == 0 { first } else { second }) catch io.Error {
+      reason: :missing | :not_folder,
+      ..,
+    } {
+      continue
+    }
+
+    places[which].add(place)
+  }
+
+  places[0].has_any(places[1])
 }
 
 // Whether the file was a mosaic, and still has the same header and size.
