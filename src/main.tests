@@ -1211,3 +1211,18 @@ test "whenever a link moves, an output that's the file itself works in place or 
     )
   })
 }
+
+const may_be_saved =
+  "the system reported an error. The mosaic may have been saved, and should be checked before "
+    + "trying again"
+
+test "a save whose last sync fails says that it may have been saved" with scenarios {
+  with_mosaic(() => {
+    expect run_command("build b 'Other text'").exit_code == 0
+    scenarios.main_host().edit_disk((edit disk) => disk.syncs_before_failure = 1)
+    result = run_command("scratch m --seed 1 --output b")
+    scenarios.main_host().edit_disk((edit disk) => disk.syncs_before_failure = none)
+    expect run_command("read b").stdout.starts_with("Carpe diem\n")
+    expect result == refused("\"b\": {may_be_saved}")
+  })
+}
