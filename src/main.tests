@@ -1,6 +1,7 @@
 // These tests run the real main on a simulated machine.
 import file_details
 import sim
+import system { FakeDisk }
 import server/scenarios {
   CommandResult, check_all_or_nothing, check_concurrent, read_file, read_file_bytes, run_command,
   write_file,
@@ -1224,5 +1225,71 @@ test "a save whose last sync fails says that it may have been saved" with scenar
     scenarios.main_host().edit_disk((edit disk) => disk.syncs_before_failure = none)
     expect run_command("read b").stdout.starts_with("Carpe diem\n")
     expect result == refused("\"b\": {may_be_saved}")
+  })
+}
+
+// Runs a command with the first call of some kind failing, then the second, and so on until it
+// makes too few. The exit code and the message have to be true to what became of the files.
+fn expect_honest_failures(command: Str, fail_call: nonblocking fn(edit FakeDisk, Size)) {
+  expect run_command("build old Veni").exit_code == 0
+  names = ["m", "old", "new"]
+  before = names.map(name => read_file_bytes(name))
+  expect run_command(command).exit_code == 0
+  saved = names.map(name => read_file_bytes(name))
+
+  var number = 0, has_failed_late = false
+  loop {
+    for i, name in names {
+      if before[i] is some(bytes) { write_file(name, bytes) } else { scenarios.remove_file(name) }
+    }
+
+    scenarios.main_host().edit_disk((edit disk) => fail_call(edit disk, number))
+    result = run_command(command)
+    is_last = scenarios.main_host().edit_disk((edit disk) => mend(edit disk))
+    after = names.map(name => read_file_bytes(name))
+    if result.exit_code == 0 {
+      expect after == saved
+    } else {
+      expect result.exit_code == 2 and result.stdout.is_empty()
+      expect after == before or (after == saved and result.stderr.contains(may_be_saved))
+      if after != before { has_failed_late = true }
+    }
+
+    if is_last { break }
+    number += 1
+  }
+
+  expect has_failed_late
+}
+
+// Clears a disk's faults, and returns true if the one that was set never came about.
+fn mend(edit disk: FakeDisk) -> Bool {
+  is_unmet = not disk.failing_calls.is_empty()
+    or (disk.syncs_before_failure is not none and not disk.has_met_fault)
+  (disk.failing_calls, disk.syncs_before_failure, disk.has_met_fault) = ([], none, false)
+  is_unmet
+}
+
+test "whichever file call fails, a command changes no mosaic or says that it may have"
+    with scenarios {
+  set_time_limit(120s)
+  command = each(
+    "build m Ave",
+    "build new Ave",
+    "scratch m --seed 1",
+    "splash m --seed 1 --output old",
+    "repaint m --seed 1 --output new",
+    "forge m Ave --seed 1 --output ./m",
+  )
+  with_mosaic(() => {
+    expect_honest_failures(command, (edit disk, number) => disk.failing_calls = [number])
+  })
+}
+
+// A pass is too slow to make for every file call.
+test "whichever sync fails, restoring changes no mosaic or says that it may have" with scenarios {
+  set_time_limit(120s)
+  with_one_wrong_tile(() => {
+    expect_honest_failures(quick_restore, (edit disk, number) => disk.syncs_before_failure = number)
   })
 }
