@@ -22,6 +22,7 @@ None.
     in FILE without the option.
 13. Saving under another name never changes FILE.
 14. When NAME is FILE, no wall is ever replaced by another wall's tiles.
+15. A command that exits with 2 has made or changed no mosaic, or else says that it may have.
 
 ## Other rules
 - When `build` or `--output` refuses a file that isn't a mosaic, it exits with 2, prints nothing on

@@ -58,7 +58,9 @@ whole mosaic that says "Carpe nox". It saves that as `mended`, and keeps the dam
 Each has `--help`. A random command prints its seed, and `--seed` repeats it. The exit code is 1 if
 the restorer declines a letter or `restore`'s result isn't whole, and 2 for a bad request or file,
 or a save that fails. It's 101 if the output can't be written, and by then any change to the mosaic
-has been saved.
+has been saved. After exit code 2, no mosaic has been made or changed, unless the message says that
+it may have been saved. A failing disk can leave that unknown, so check the file before you try
+again, or a vandal may strike twice.
 
 To every command, a mosaic is a file that has a mosaic's exact size, 25,292 bytes, and an undamaged
 header, whatever its tiles hold. `build` makes a new file, fills an empty one or replaces a mosaic,
@@ -149,7 +151,7 @@ there, and in src/mending.stet and src/wholeness.stet.
 - Saving: that the vandals and a real `restore` save the tiles that they report, and print no report
   if the save fails. So is that the contents reach the file, that a crash leaves the old mosaic or
   the new one, that commands that run at once take turns, and that a disk's failure isn't blamed on
-  the mosaic.
+  the mosaic. So is that a command that fails has changed no mosaic, or says that it may have.
 - That `build` reads the whole of an older mosaic, and the rest of a refusal: its wording, that it
   prints nothing else, and that it leaves no other file behind.
 - That `--output` gives the same bytes, report and exit code as working in place. So is where a path

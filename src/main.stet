@@ -53,6 +53,8 @@ fn main() -> u8 {
           + "undamaged header: you can remove it or choose another name"
       storage.OverSystemLimit(_) =>
         "the mosaic can't be saved within this system's limit on the size of a file"
+      storage.MaybeSaved(failure) =>
+        "{failure.cause}. The mosaic may have been saved, and should be checked before trying again"
       io.Error(error) => "{error}"
     }
 

@@ -13,6 +13,9 @@ pub type Reader { file: io.File, pub readonly header: Header }
 // The system won't let a file be as large as a mosaic is.
 pub type OverSystemLimit {}
 
+// A save failed, but perhaps only after the new file had taken its name.
+pub data MaybeSaved { cause: io.Error }
+
 // The file has something in it, and isn't a mosaic, so it may be somebody's work. Each case
 // names what would have replaced it.
 pub table WontReplace | subject: Str {
@@ -118,7 +121,7 @@ pub fn create(path: Path, new_header: Header, tiles: [u8]) {
   claim before io.update(to, _, _, _) { to == path and not io.update called }
   claim if succeeds { io.update returned _ }
 
-  io.update(path, max_bytes: file_size, had => {
+  save(path, had => {
     // Nobody's work is lost.
     claim if succeeds { is_replaceable(had) }
 
@@ -155,7 +158,7 @@ pub fn change_tiles<T: Owned, E>(
 
   is_in_place = if output is some(name) { is_same_place(path, name) } else { true }
   var outcome: T? = none
-  io.update(output else path, max_bytes: file_size, had => {
+  save(output else path, had => {
     claim if succeeds and is_in_place { had is some(before) and is_same_mosaic(before, result) }
 
     // Under another name, nobody's work is lost, and the header and size are the source's.
@@ -181,6 +184,21 @@ pub fn change_tiles<T: Owned, E>(
   }
 
   outcome else panic("an update only succeeds after its closure has")
+}
+
+// Waits for the turn at a file, and replaces what it had with what `make` returns for that. Every
+// mosaic is saved through here.
+fn save<E>(path: Path, make: fn([u8]?) -> List<u8> fails E | io.Error) {
+  var is_made = false
+  io.update(path, max_bytes: file_size, had => {
+    contents = make(had)
+    is_made = true
+    contents
+  }) catch io.Error(cause) {
+    // Any other reason means that the file is as it was.
+    if is_made and cause.reason is :other { fail MaybeSaved { cause } }
+    fail cause
+  }
 }
 
 // Whether two paths lead to the same name in the same folder, as two hard links don't.
