@@ -1293,3 +1293,32 @@ test "whichever sync fails, restoring changes no mosaic or says that it may have
     expect_honest_failures(quick_restore, (edit disk, number) => disk.syncs_before_failure = number)
   })
 }
+
+const warning =
+  "Warning: one colour won the vote, so this may be chalk or paint, and not the inscription.\n"
+
+test "a wall that's mostly chalk gets a warning, and the same reports as ever" with scenarios {
+  set_time_limit(120s)
+  with_mosaic(() => {
+    expect run_command("build c 'Café noir'").exit_code == 0
+    expect run_command("scratch c --count 200 --seed 1").stdout
+      .ends_with("Changed 20,006 of 24,649 tiles (81.2%), shown as dots. Seed 1.\n")
+
+    asked = run_command("ask c 1 --detail brief --seed 1")
+    expect asked.exit_code == 0 and asked.stderr == warning
+    expect asked.stdout.ends_with("\nAnswer: 'é', by 7 of 7 lines.\n{report.caution}\n")
+    expect run_command("read c --seed 1") == CommandResult {
+      stdout: "ééééééééé\n\nAnswered 9 of 9 letters. Seed 1.\n{report.caution}\n",
+      stderr: warning,
+    }
+
+    usual = restored(0, [
+      "Pass 1: changed 4,503 tiles, and 0 had no majority.",
+      "Changed 4,503 of 24,649 tiles (18.3%). Seed 1.",
+      "The result is whole, and says:",
+      "ééééééééé",
+    ])
+    expect run_command("restore c --detail brief --seed 1")
+      == CommandResult { ..usual, stderr: warning }
+  })
+}
