@@ -1322,3 +1322,87 @@ test "a wall that's mostly chalk gets a warning, and the same reports as ever" w
       == CommandResult { ..usual, stderr: warning }
   })
 }
+
+// Returns where the file has the 156 tiles of a line through one of the first letters.
+fn line_places(letter_index: Size, degree: Degree, slope: Int) -> List<Int> {
+  (right, down) = if slope == 157 { (0, 1) } else { (1, slope) }
+  start = reed_muller.letter_point(degree, letter_index)
+  List.filled_by(
+    156,
+    i => 643 + (start.y + (i + 1) * down) % 157 * 157 + (start.x + (i + 1) * right) % 157,
+  )
+}
+
+// A plain model of what queries for so many letters print on standard error. A line is corrected to
+// one value exactly when it has few enough tiles of any other.
+fn warning_for(bytes: [u8], letter_count: Size, lines: Size, seed: Int) -> Str {
+  degree = Degree(bytes[8])
+  var rng = random.new(seed)
+  for index in 0..letter_count {
+    var won = [0; 157]
+    for slope in draw_slopes(edit rng, lines) {
+      var counts = [0; 256]
+      for at in line_places(index, degree, slope) { counts[bytes[at]] += 1 }
+      for value in 0..157 { won[value] += Int(156 - counts[value] <= (155 - degree) / 2) }
+    }
+
+    if degree > 0 and won.any(count => 2 * count > lines) { return warning }
+  }
+
+  ""
+}
+
+test "a query warns exactly when most of its lines are corrected to one colour" with scenarios {
+  set_time_limit(120s)
+  degree = Degree(each(0, 1, 12, 78))
+  with_mosaic(() => {
+    text = if degree == 0 { "V" } else { "Vox" }
+    expect run_command("build m {text} --degree {degree}").exit_code == 0
+    clean = contents("m")
+    var outcomes = Set<Text>(), choices = random.new(0)
+    for seed in 0..120 {
+      // The lines of one letter are painted, each to its limit, just beyond it or not at all.
+      (index, lines) = (seed % text.size, 1 + choices.below(if seed < 100 { 4 } else { 15 }))
+      paint = [text[index], 0, 156, 200][choices.below(4)]
+      var bytes = copy clean, rng = random.new(seed)
+      for _ in 0..index { _ = draw_slopes(edit rng, lines) }
+      for slope in draw_slopes(edit rng, lines) {
+        if choices.below(4) == 0 { continue }
+        wrong = (155 - degree) / 2 + Int(choices.below(4) == 0)
+        for i, at in line_places(index, degree, slope) {
+          bytes[at] = if i < wrong { 255 } else { paint }
+        }
+      }
+
+      write_file("m", bytes)
+      options = "--lines {lines} --seed {seed}"
+      expect run_command("ask m 1 {options}").stderr == warning_for(bytes, 1, lines, seed)
+      reading = run_command("read m {options}")
+      expect reading.stderr == warning_for(bytes, text.size, lines, seed)
+      outcomes.add(reading.stderr)
+    }
+
+    expect outcomes.size == if degree == 0 { 1 } else { 2 }
+  })
+}
+
+test "a genuine wall of one colour is warned of, unless its degree is 0" with scenarios {
+  set_time_limit(120s)
+  (arguments, expected) = each(("'   '", warning[..]), ("a --degree 0", ""), ("aab", ""))
+  with_mosaic(() => {
+    expect run_command("build m {arguments}").exit_code == 0
+    for command in ["ask m 1", "read m", "{quick_restore} --dry-run", quick_restore] {
+      result = run_command(command)
+      expect result.exit_code == 0 and result.stderr == expected
+    }
+  })
+}
+
+test "restoring doesn't warn of one colour that isn't whole" with scenarios {
+  set_time_limit(120s)
+  with_mosaic(() => {
+    write_file("m", Mishap.tile_run(0, 25_292, 200).befall(contents("m")))
+    result = run_command(quick_restore)
+    expect result.exit_code == 1 and result.stderr.is_empty()
+  })
+}
