@@ -9,6 +9,7 @@ import subprocess
 import time
 
 program = os.environ["PROGRAM"]
+os.umask(0o022)
 
 
 def start(*arguments):
@@ -28,11 +29,20 @@ def move_link(name, target):
     os.replace("moving", name)
 
 
+def mode(name):
+    return os.stat(name).st_mode & 0o7777
+
+
+# The turn is a lock on a hidden file, which is private until it's been locked.
+def has_turn(name):
+    return any(mode(hidden) != 0o600 for hidden in glob.glob(f".{name}.*.saving~"))
+
+
 # Holds a restoration still while it has the turn at this file, and then expects it to finish.
 @contextlib.contextmanager
 def restoring(name):
     child = start("restore", name, "--lines", "3", "--seed", "1")
-    while not glob.glob(f".{name}.*.saving~"):
+    while not has_turn(name):
         assert child.poll() is None
         time.sleep(0.001)
     child.send_signal(signal.SIGSTOP)
