@@ -33,7 +33,7 @@ saves nothing:
     The result is whole, and says:
     Carpe diem
 
-More random damage would make the restorer decline. Cunning damage fools it, so this reads
+More repainting would make the restorer decline. Cunning damage fools it, so this reads
 "Carpe nox":
 
     ./mosaic forge wall 'Carpe nox' --percent 70 --seed 1
@@ -44,6 +44,24 @@ doesn't mean genuine. This finishes the forger's work, maps the tiles that it ch
 whole mosaic that says "Carpe nox". It saves that as `mended`, and keeps the damaged wall beside it:
 
     ./mosaic restore wall --seed 1 --output mended
+
+Chalk or paint can fool it too, with no cunning. A wall of one colour is a polynomial like any
+other, so once a colour covers most of a line, the line is "corrected" to that colour, and votes for
+whichever letter has its value. This reads "ééééééééé", and `restore` would chalk over the rest:
+
+    ./mosaic build chalk 'Café noir'
+    ./mosaic scratch chalk --count 200 --seed 1
+    ./mosaic read chalk --seed 1
+
+So the report is followed by this line, on standard error:
+
+    Warning: one colour won the vote, so this may be chalk or paint, and not the inscription.
+
+`ask` and `read` warn when, for some letter, more than half of the lines drawn were corrected to the
+answer's value at every tile. `restore`, dry or not, warns when its result is whole and all one
+value. Any value counts, so a genuine wall, such as one of only spaces, can be warned of too. At
+degree 0 every wall is one colour, and nothing warns. The warning changes no report, exit code or
+tile.
 
 | Command | What it does |
 |-|-|
@@ -125,8 +143,8 @@ stop short of the disk: that a result really is saved is only tested, for every 
   polynomial, it's always found. What's found is checked against every tile on every call.
 - **A dry run changes no file.** Dry or not, the passes that are reported depend only on the tiles,
   the degree, the options and the seed.
-- **The caution** ends the last thing that `ask`, `read` or `restore` prints, unless it fails with
-  an error.
+- **The caution** ends what `ask`, `read` or `restore` prints on standard output, unless it fails
+  with an error.
 - **Forgeries.** `forge` prepares a mosaic that says its text, and then only spaces. Swapping in that
   mosaic's tiles is only tested.
 - **Other files.** `show`, `ask` and `read` change no file. No command tries to replace a file that

@@ -308,6 +308,7 @@ fn ask(path: Path, position: options.Position, settings: options.Ask) -> u8 {
 
   Console.print("Letter {position} of {mosaic.header.letter_count} is at {point}. Seed {seed}.")
   Console.print(report.query(mosaic.header, inspections, settings.detail))
+  if restorer.is_won_by_colour(inspections, mosaic.header.degree) { warn_of_colour() }
   if restorer.answer(inspections) is none { exit_declined } else { 0 }
 }
 
@@ -335,7 +336,8 @@ fn read_all(path: Path, settings: options.Read) -> u8 {
   claim every original: Original {
     if is_file_from(path, original) {
       fails io.Error
-        or (succeeds and any recovery.query_all returned answers {
+        or (succeeds and any recovery.query_all returned reading {
+          answers = reading.answers
           answers.size == original.text.size
             and (every index, answer in answers {
               original.is_recovered(index, answer, settings.lines)
@@ -351,10 +353,11 @@ fn read_all(path: Path, settings: options.Read) -> u8 {
   tiles = mosaic.all_tiles()
   seed = choose_seed(settings.seed)
   var rng = random.new(seed)
-  answers = recovery.query_all(edit rng, mosaic.header, tiles, settings.lines)
+  reading = recovery.query_all(edit rng, mosaic.header, tiles, settings.lines)
 
-  Console.print(report.inscription(mosaic.header, answers, seed))
-  if answers.any(answer => answer is none) { exit_declined } else { 0 }
+  Console.print(report.inscription(mosaic.header, reading.answers, seed))
+  if reading.is_won_by_colour { warn_of_colour() }
+  if reading.answers.any(answer => answer is none) { exit_declined } else { 0 }
 }
 
 fn restore(path: Path, settings: options.Restore) -> u8 {
@@ -385,6 +388,10 @@ fn restore(path: Path, settings: options.Restore) -> u8 {
   }
 
   Console.print(report.restoration(found, done, seed, settings.detail, settings.dry_run))
+  if found.degree > 0 and done.is_whole and done.tiles.all(tile => tile == done.tiles[0]) {
+    warn_of_colour()
+  }
+
   if done.is_whole { 0 } else { exit_not_whole }
 }
 
@@ -412,6 +419,8 @@ fn restore_and_save(path: Path, settings: options.Restore, seed: Int) -> (Header
 fn plan_for(found: Header, settings: options.Restore, seed: Int) -> Plan {
   Plan { degree: found.degree, lines: settings.lines, passes: settings.passes, seed }
 }
+
+fn warn_of_colour() { io.print_error(report.colour_warning) }
 
 fn decode_text(bytes: [u8]) -> List<Char> {
   claim if succeeds {

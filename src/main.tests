@@ -379,6 +379,11 @@ fn all_files() -> Map<Text, List<u8>> {
   files
 }
 
+fn printed_seed(result: CommandResult) -> Int {
+  rest = result.stdout.cut_text("Seed ").1 else panic("there's no seed")
+  rest.cut('.').0.to_int() else panic("the seed isn't a number")
+}
+
 test "every command takes the same files for mosaics, and keeps the rest" (mishap: Mishap)
     with scenarios {
   set_time_limit(120s)
@@ -398,7 +403,11 @@ test "every command takes the same files for mosaics, and keeps the rest" (misha
       before = all_files()
       result = run_command(command)
       if is_mosaic {
-        expect result.stderr.is_empty()
+        expect result.stderr == match command {
+          "ask m 1" => warning_for(bytes, 1, 7, printed_seed(result))
+          "read m --lines 1" => warning_for(bytes, 10, 1, printed_seed(result))
+          else => ""
+        }
       } else {
         expect result.exit_code == 2 and result.stdout.is_empty() and all_files() == before
       }
@@ -682,8 +691,7 @@ test "the seed that a query or a reading prints repeats it" with scenarios {
     _ = repaint_to_the_limit()
     seeds = List.filled_by(2, _ => {
       result = run_command(command)
-      rest = result.stdout.cut_text("Seed ").1 else panic("there's no seed")
-      seed = Text(rest.cut('.').0)
+      seed = printed_seed(result)
       expect run_command("{command} --seed {seed}") == result
       seed
     })
@@ -897,8 +905,7 @@ test "the seed that a dry run prints really does what it reported" with scenario
     dry = run_command("{command} --dry-run")
     expect dry.exit_code == exit_code and all_files() == before
 
-    rest = dry.stdout.cut_text("Seed ").1 else panic("there's no seed")
-    real = run_command("{command} --seed {rest.cut('.').0}")
+    real = run_command("{command} --seed {printed_seed(dry)}")
     expect real != dry and all_files() != before
     expect real == CommandResult { ..dry, stdout: dry.stdout.replace("Would change", "Changed") }
   })

@@ -116,25 +116,23 @@ pub fn query_file(
   restorer.survey(edit rng, point, mosaic.header.degree, count, at => mosaic.tile(at))
 }
 
-// Makes a query for each letter in turn, on tiles that are already loaded, and returns the answers.
-pub fn query_all(
-  edit rng: random.Rng,
-  found: Header,
-  tiles: [u8],
-  count: LineCount,
-) -> List<Element?> {
+// The answer for each letter, and whether one colour won the vote for any of them.
+pub data Reading { answers: List<Element?>, is_won_by_colour: Bool }
+
+// Makes a query for each letter in turn, on tiles that are already loaded.
+pub fn query_all(edit rng: random.Rng, found: Header, tiles: [u8], count: LineCount) -> Reading {
   require tiles.size == tile_count
 
   claim never panics
   claim terminates
-  claim result.size == found.letter_count and query_loaded.calls.size == result.size
+  claim result.answers.size == found.letter_count and query_loaded.calls.size == found.letter_count
   claim every original: Original {
     if original.is_source_of(found, tiles) {
-      every index, answer in result { original.is_recovered(index, answer, count) }
+      every index, answer in result.answers { original.is_recovered(index, answer, count) }
     }
   }
 
-  var answers = List<Element?>()
+  var answers = List<Element?>(), is_won_by_colour = false
   for index in 0..found.letter_count {
     // Each answer so far came from a query of its own.
     invariant answers.size == index and query_loaded.calls.size == index
@@ -157,9 +155,10 @@ pub fn query_all(
     }
 
     answers.push(restorer.answer(inspections))
+    if restorer.is_won_by_colour(inspections, found.degree) { is_won_by_colour = true }
   }
 
-  answers
+  Reading { answers, is_won_by_colour }
 }
 
 // Whether this is the original of a header and tiles that have been loaded.

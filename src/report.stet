@@ -21,6 +21,9 @@ pub const caution = """
   which the restorer can't check. Heavy or cunning damage can fool it.
   """
 
+pub const colour_warning =
+  "Warning: one colour won the vote, so this may be chalk or paint, and not the inscription."
+
 pub fn limit_sentence(degree: Degree) -> Text {
   "At degree {degree}, a line can correct {correction_limit(degree)} of its {word_size} tiles."
 }

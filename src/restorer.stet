@@ -180,6 +180,18 @@ pub fn votes_for(inspections: [Inspection], value: Element) -> Size {
   inspections.count(each => each.vote() == value)
 }
 
+// Whether more than half of the lines were corrected to the answer's value at every tile, as chalk
+// or paint would have them. At degree 0 every line is like that, so it doesn't count.
+pub fn is_won_by_colour(inspections: [Inspection], degree: Degree) -> Bool {
+  value = answer(inspections) else return false
+  degree > 0 and 2 * inspections.count(each => each.is_all(value)) > inspections.size
+}
+
+fn Inspection.is_all(self, value: Element) -> Bool {
+  correction = @correction else return false
+  correction.values.all(corrected => corrected == value)
+}
+
 // Whether a line is within its limit of an undamaged one that has this letter at its start.
 pub spec fn is_repairable(inspection: Inspection, degree: Degree, letter: Element) -> Bool {
   any original: List<Element> {

@@ -75,6 +75,14 @@ cmp kept/target scratched
 expect_exit 2 "$PROGRAM" scratch wall --output missing/copy
 test ! -e missing
 
+# The warning comes once, and after the report, even where that's buffered.
+expect_exit 0 "$PROGRAM" build blank '   '
+expect_exit 0 "$PROGRAM" read blank --seed 1
+expect_text err 'one colour won the vote'
+test "$(wc -l < err)" -eq 1
+"$PROGRAM" read blank --seed 1 > both 2>&1
+cat out err | cmp - both
+
 expect_exit 2 "$PROGRAM" ask missing 1
 expect_text err 'no such file or folder'
 
