@@ -38,19 +38,20 @@ def has_turn(name):
     return any(mode(hidden) != 0o600 for hidden in glob.glob(f".{name}.*.saving~"))
 
 
-# Holds a restoration still while it has the turn at this file, and then expects it to finish.
+# Holds a restoration still during its passes, while it has the turn at this file.
 @contextlib.contextmanager
-def restoring(name):
-    child = start("restore", name, "--lines", "3", "--seed", "1")
+def restoring(name, *arguments):
+    child = start("restore", *arguments, "--lines", "5", "--seed", "1")
     while not has_turn(name):
         assert child.poll() is None
         time.sleep(0.001)
+    time.sleep(0.01)
     child.send_signal(signal.SIGSTOP)
     try:
-        yield
+        yield child
     finally:
         child.send_signal(signal.SIGCONT)
-    assert child.wait() == 0
+        child.wait()
 
 
 # A link that's both FILE and NAME is moved while a vandal waits for its turn.
@@ -60,7 +61,7 @@ run("scratch", "a", "--seed", "1", "--output", "a-scratched")
 run("scratch", "b", "--seed", "1", "--output", "b-scratched")
 a, b = contents("a"), contents("b")
 move_link("cur", "a")
-with restoring("a"):
+with restoring("a", "a"):
     vandal = start("scratch", "cur", "--seed", "1", "--output", "cur")
     time.sleep(1)
     move_link("cur", "b")
@@ -72,9 +73,27 @@ assert (contents("a"), contents("b")) in in_place, "a wall was lost"
 pathlib.Path("a").write_bytes(a)
 pathlib.Path("b").write_bytes(b)
 move_link("cur", "a")
-with restoring("a"):
+with restoring("a", "a"):
     vandal = start("scratch", "cur", "--seed", "1", "--output", "a")
     time.sleep(1)
     move_link("cur", "b")
 assert vandal.wait() == 0
 assert (contents("a"), contents("b")) in in_place, "a wall was lost"
+
+# The mode of the wall that's to be saved is changed during the passes. The root user may write to a
+# write-protected file, so then it's saved as usual.
+for new_mode, arguments in [
+    (0o444, ["a"]),
+    (0o600, ["a"]),
+    (0o600, ["a-scratched", "--output", "cur"]),
+]:
+    os.chmod("a", 0o644)
+    pathlib.Path("a").write_bytes(contents("a-scratched"))
+    move_link("cur", "a")
+    with restoring("a", *arguments) as restorer:
+        os.chmod("a", new_mode)
+        move_link("cur", "b")
+    assert mode("a") == new_mode, oct(mode("a"))
+    expected = (0, a) if os.access("a", os.W_OK) else (2, contents("a-scratched"))
+    assert (restorer.returncode, contents("a")) == expected
+    assert (mode("b"), contents("b")) == (0o644, b)
