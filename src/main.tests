@@ -146,10 +146,12 @@ test "a build fills an empty file, and replaces a mosaic that's all repainted" w
   })
 }
 
-fn write_protect(name: Str) {
+fn write_protect(name: Str) { set_mode(name, 0o444) }
+
+fn set_mode(name: Str, mode: Int) {
   scenarios.main_host().edit_disk((edit disk) => {
     with Fs, Disk, FileInfo, FileControl = edit disk {
-      file_details.chmod("./{name}", 0o444) catch e { panic("{e}") }
+      file_details.chmod("./{name}", mode) catch e { panic("{e}") }
     }
   })
 }
@@ -1154,20 +1156,19 @@ test "a command with an output loses no work of another that runs at once" with 
 }
 
 // Runs a command once for each of its file operations, with `meanwhile` just before that operation.
-// `prepare` comes before each run, and `judge` gets the result.
-fn at_each_operation(
+// `prepare` comes before each run, and `judge` gets the command's result and `meanwhile`'s.
+fn at_each_operation<T: Plain>(
   command: Str,
   prepare: fn(),
-  meanwhile: concurrent fn(),
-  judge: fn(CommandResult),
+  meanwhile: concurrent fn() -> T,
+  judge: fn(CommandResult, T),
 ) {
   var operation = 1
   loop {
     prepare()
     (result, happened) =
       sim.pause_at_file_operation(operation, 1m, () => run_command(command), _ => meanwhile())
-    if happened is none { break }
-    judge(result)
+    judge(result, happened else break)
     operation += 1
   }
 
@@ -1210,7 +1211,7 @@ test "whenever a link moves, an output that's the file itself works in place or 
         turn_links_to("a")
       },
       () => turn_links_to("b"),
-      result => {
+      (result, _) => {
         walls = (contents("a/wall"), contents("b/wall"))
         is_in_place = result.exit_code == 0 and in_place.has(walls)
         is_refused = result.exit_code == 2 and walls == (a, b)
@@ -1411,5 +1412,54 @@ test "restoring doesn't warn of one colour that isn't whole" with scenarios {
     write_file("m", Mishap.tile_run(0, 25_292, 200).befall(contents("m")))
     result = run_command(quick_restore)
     expect result.exit_code == 1 and result.stderr.is_empty()
+  })
+}
+
+fn mode_of(name: Str) -> Int {
+  scenarios.main_host().edit_disk((edit disk) => {
+    with Fs, Disk, FileInfo, FileControl = edit disk {
+      found = file_details.metadata("./{name}", true) catch e { panic("{e}") }
+      found?.mode else panic("{name} is missing")
+    }
+  })
+}
+
+test "a new mode is respected, whenever it comes before the new tiles are written" with scenarios {
+  set_time_limit(120s)
+  command = each("scratch m --seed 1", "scratch other --seed 1 --output m", "build m Ave")
+  mode = each(0o444, 0o600, 0o664)
+  with_mosaic(() => {
+    expect run_command("build other Veni").exit_code == 0
+    before = contents("m")
+    usual = run_command(command)
+    saved = contents("m")
+    (expected, kept) = if mode == 0o444 {
+      (refused("\"m\": access is denied"), before)
+    } else {
+      (usual, saved)
+    }
+
+    var missed = 0
+    at_each_operation(
+      command,
+      () => {
+        set_mode("m", 0o644)
+        write_file("m", before)
+      },
+      () => {
+        set_mode("m", mode)
+        all_files().any((_, bytes) => bytes == saved)
+      },
+      (result, was_written) => {
+        is_respected = result == expected and contents("m") == kept and mode_of("m") == mode
+        if not is_respected {
+          expect result == usual and contents("m") == saved
+          if not was_written { missed += 1 }
+        }
+      },
+    )
+
+    // That's the change just before the write itself.
+    expect missed == 1
   })
 }
