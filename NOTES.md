@@ -57,6 +57,9 @@ None.
   while the command waits or works doesn't change which wall is saved.
 - A new NAME has a new file's usual permissions, and not FILE's. An existing one keeps its own, and
   is refused if it's write-protected. If it already holds the result, it's left as it is.
+- If the mode, owner or group of the file that's to be saved changes while a command works, the
+  command gives up its turn and starts again. So `restore` repeats its passes, and a command that
+  was waiting may go first.
 - With `--output`, a command waits for its turn at NAME, and then reads FILE as it was last saved.
   It doesn't hold up commands that change FILE, unless that's NAME too.
 - All of a pass's votes are on the tiles as they stood when it began. A tile with no majority keeps

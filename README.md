@@ -91,6 +91,10 @@ write-protected. If NAME is FILE itself, or a symbolic link to it, they still wo
 `build`, NAME may be new, empty or a mosaic, which is replaced without asking, and any other file is
 refused. A missing folder isn't created, and a dry run saves nothing even with `--output`.
 
+A file that's replaced keeps its mode, even one that it's given during `restore`'s passes. If it's
+write-protected by then, it's refused as usual, and left as it is. But a change of mode in the last
+instant before the save, while the new tiles are being written to the disk, may be missed and undone.
+
 ## How it works
 
 The field is the integers modulo 157, so the mosaic is 157 by 157, and a map with a Braille dot for
@@ -150,7 +154,8 @@ stop short of the disk: that a result really is saved is only tested, for every 
 - **Other files.** `show`, `ask` and `read` change no file. No command tries to replace a file that
   it finds something in, unless that's a mosaic. Vandalism and restoring keep FILE's header and size.
   `build` never refuses a mosaic because of what its tiles hold.
-- **With `--output`,** a command tries to save at most once, to the path NAME and no other.
+- **With `--output`,** a command saves at most once, to where NAME leads and nowhere else. It only
+  tries again if it gave up first, because the file's permissions had changed.
 - **No crashes** in the encoder, the reader of a header, a query or the making of a query's report.
   The other rules don't rule out a crash elsewhere, as in `restore`'s report.
 
@@ -170,6 +175,7 @@ there, and in src/mending.stet and src/wholeness.stet.
   if the save fails. So is that the contents reach the file, that a crash leaves the old mosaic or
   the new one, that commands that run at once take turns, and that a disk's failure isn't blamed on
   the mosaic. So is that a command that fails has changed no mosaic, or says that it may have.
+- That a new mode or write protection is respected, if it comes before the new tiles are written.
 - That `build` reads the whole of an older mosaic, and the rest of a refusal: its wording, that it
   prints nothing else, and that it leaves no other file behind.
 - That `--output` gives the same bytes, report and exit code as working in place. So is where a path

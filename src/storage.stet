@@ -1,4 +1,5 @@
 // Mosaics on disk. Each change replaces the whole file at once, and changes take turns.
+import file_details
 import io
 import ./header { Flaw, Header, file_size }
 import ./plane { Point, tile_count }
@@ -15,6 +16,8 @@ pub type OverSystemLimit {}
 
 // A save failed, but perhaps only after the new file had taken its name.
 pub data MaybeSaved { cause: io.Error }
+
+type PermissionsChanged {}
 
 // The file has something in it, and isn't a mosaic, so it may be somebody's work. Each case
 // names what would have replaced it.
@@ -117,8 +120,8 @@ fn source_header(contents: [u8]) -> Header { header.decode(contents, contents.si
 pub fn create(path: Path, new_header: Header, tiles: [u8]) {
   require tiles.size == tile_count
 
-  claim never uses files except [files.read, io.update]
-  claim before io.update(to, _, _, _) { to == path and not io.update called }
+  claim never uses files except [files.read, save]
+  claim before save(to, _) { to == path and not save called }
   claim if succeeds { io.update returned _ }
 
   save(path, had => {
@@ -153,8 +156,8 @@ pub fn change_tiles<T: Owned, E>(
   output: Path?,
   change: readonly fn(Header, edit [u8]) -> T fails E,
 ) -> T {
-  claim never uses files except [files.read, io.update]
-  claim before io.update(to, _, _, _) { to == (output else path) and not io.update called }
+  claim never uses files except [files.read, save]
+  claim before save(to, _) { to == (output else path) and not save called }
 
   is_in_place = if output is some(name) { is_same_place(path, name) } else { true }
   var outcome: T? = none
@@ -189,16 +192,67 @@ pub fn change_tiles<T: Owned, E>(
 // Waits for the turn at a file, and replaces what it had with what `make` returns for that. Every
 // mosaic is saved through here.
 fn save<E>(path: Path, make: fn([u8]?) -> List<u8> fails E | io.Error) {
+  claim never uses files except [files.read, io.update]
+  claim before io.update(to, _, _, _) {
+    last file_details.resolve_link(link) returned found and link == path and to == found
+  }
+
+  // It only tries again if each earlier try was given up.
+  claim before try_to_save(_, _, _) {
+    not try_to_save failed and every try_to_save returned is_saved { not is_saved }
+  }
+
+  // It's the same file throughout, even if a link to it is moved.
+  target = file_details.resolve_link(path)
+  while not try_to_save(path, target, make) {}
+}
+
+// An update gives the new file the permissions that the old one had when the turn began. So if
+// they've changed, this gives up and returns false. Another try keeps them, or is refused for them.
+fn try_to_save<E>(
+  path: Path,
+  target: Path,
+  make: fn([u8]?) -> List<u8> fails E | io.Error,
+) -> Bool {
+  claim io.update.calls.size <= 1
+  claim if succeeds { result == (io.update returned _) }
+
   var is_made = false
-  io.update(path, max_bytes: file_size, had => {
-    contents = make(had)
-    is_made = true
-    contents
-  }) catch io.Error(cause) {
+  {
+    expected = permissions(target)
+    io.update(target, max_bytes: file_size, had => {
+      // What's claimed of `make` holds of what's saved.
+      claim if succeeds {
+        last call(given, _) returned made and given == had and result == made
+      }
+
+      if permissions(target) != expected { fail PermissionsChanged {} }
+      contents = call(had, make)
+      if permissions(target) != expected { fail PermissionsChanged {} }
+      is_made = true
+      contents
+    }) catch PermissionsChanged(_) {
+      return false
+    }
+  } catch io.Error(error) {
+    // A message names the file as the user did.
+    cause = if error.path == target.display() { io.error(path, error.reason) } else { error }
+
     // Any other reason means that the file is as it was.
     if is_made and cause.reason is :other { fail MaybeSaved { cause } }
     fail cause
   }
+
+  true
+}
+
+// This has a name so that a claim can say what `make` was given, and what it returned.
+fn call<E>(had: [u8]?, make: fn([u8]?) -> List<u8> fails E | io.Error) -> List<u8> { make(had) }
+
+// Returns a file's mode, owner and group, or none if it's missing.
+fn permissions(path: Path) -> (Int, Int, Int)? {
+  found = try file_details.metadata(path, follow: true)
+  (found.mode, found.user, found.group)
 }
 
 // Whether two paths lead to the same name in the same folder, as two hard links don't.
