@@ -1463,3 +1463,19 @@ test "a new mode is respected, whenever it comes before the new tiles are writte
     expect missed == 1
   })
 }
+
+test "a folder is called one, however it's spelled" with scenarios {
+  with_mosaic(() => {
+    write_file("d/notes", "Lesson one\n")
+    before = all_files()
+    for (command, folder) in [
+      ("restore . --seed 1", "."),
+      ("scratch m --seed 1 --output .", "."),
+      ("scratch m --output d/", "d/"),
+      ("build d/ Ave", "d/"),
+    ] {
+      expect run_command(command) == refused("\"{folder}\": it's a folder")
+      expect all_files() == before
+    }
+  })
+}

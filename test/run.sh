@@ -83,6 +83,13 @@ test "$(wc -l < err)" -eq 1
 "$PROGRAM" read blank --seed 1 > both 2>&1
 cat out err | cmp - both
 
+# A pipe is refused at once, whether or not anybody writes to it.
+cat wall | expect_exit 2 "$PROGRAM" restore /dev/stdin --dry-run
+expect_text err "it's a pipe"
+mkfifo fifo
+expect_exit 2 timeout 10 "$PROGRAM" restore fifo --dry-run
+expect_exit 2 timeout 10 "$PROGRAM" scratch fifo --output z
+
 expect_exit 2 "$PROGRAM" ask missing 1
 expect_text err 'no such file or folder'
 
