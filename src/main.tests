@@ -1479,3 +1479,12 @@ test "a folder is called one, however it's spelled" with scenarios {
     }
   })
 }
+
+test "a dry run refuses a write-protected file that isn't a mosaic in the real run's words"
+    with scenarios {
+  with_mosaic(() => {
+    write_protect("notes")
+    expect run_command("restore notes --dry-run") == refused("the file isn't a mosaic")
+    expect run_command("restore notes") == refused("the file isn't a mosaic")
+  })
+}
