@@ -23,6 +23,7 @@ None.
 13. Saving under another name never changes FILE.
 14. When NAME is FILE, no wall is ever replaced by another wall's tiles.
 15. A command that exits with 2 has made or changed no mosaic, or else says that it may have.
+16. A dry run refuses anything that isn't a mosaic file, in the real run's words.
 
 ## Other rules
 - When `build` or `--output` refuses a file that isn't a mosaic, it exits with 2, prints nothing on
@@ -70,6 +71,8 @@ None.
   If it works in place and no tile ends up different, the file isn't replaced, but it still has to
   be writable.
 - A dry run doesn't wait for its turn, doesn't look at NAME, and doesn't find out whether a save
-  would fail. It refuses a file that isn't a mosaic in the same words as a real run.
+  would fail.
+- `restore` looks at FILE before anything else. So if that isn't a mosaic, it says so, even if FILE
+  is also write-protected or NAME would be refused too.
 - The lines of a pass depend on the seed and the pass's number. So `--passes 1`, run again with the
   same seed, draws the first pass's lines again, and not the second's.

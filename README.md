@@ -83,7 +83,8 @@ again, or a vandal may strike twice.
 To every command, a mosaic is a file that has a mosaic's exact size, 25,292 bytes, and an undamaged
 header, whatever its tiles hold. `build` makes a new file, fills an empty one or replaces a mosaic,
 without asking, and refuses any other file. So it won't replace a mosaic that's been cut short or
-added to, or has a damaged header. Remove that by hand, or choose another name.
+added to, or has a damaged header. Remove that by hand, or choose another name. A pipe or a folder,
+as FILE or NAME, is refused at once, and the message says so.
 
 `scratch`, `splash`, `repaint`, `forge` and `restore` work in place. With `--output NAME`, they save
 the same result as NAME, with the same report and exit code, and only read FILE, which may be
@@ -184,6 +185,8 @@ there, and in src/mending.stet and src/wholeness.stet.
 - That no wall gets another's tiles when NAME is FILE and a link is moved, at any one moment. If the
   two are spelled differently, they're compared by following each a dozen times, so a link that kept
   moving exactly in step with that could still make them look like two files.
+- That every command refuses a pipe or a folder at once, and that a dry run refuses what isn't a
+  mosaic in the real run's words.
 - That the lines are random, and that a seed repeats them.
 - That opening a mosaic reads only its header, and fetching a tile only that tile. A script checks
   what `ask` reads against the kernel's count.

@@ -126,6 +126,7 @@ fn build(path: Path, text: Text?, settings: options.Build) {
 
   claim if succeeds { storage.create returned _ }
 
+  storage.check_kind(path)  // This doesn't wait for the text.
   letters =
     decode_text(if text is some(given) { system.raw_name_bytes(given) } else { read_input() })
   degree = choose_degree(letters.size, settings.degree)
@@ -406,6 +407,8 @@ fn rehearse(path: Path, settings: options.Restore, seed: Int) -> (Header, Restor
 
 // All of the passes are made in one turn at the file that's saved, so no vandal's work is lost.
 fn restore_and_save(path: Path, settings: options.Restore, seed: Int) -> (Header, Restoration) {
+  // It begins as a dry run does, so both refuse what isn't a mosaic in the same words.
+  _ = storage.load(path)
   storage.change_tiles(path, settings.output?.path(), (found, edit tiles) => {
     // The tiles that are handed over to be saved are the ones that are reported.
     claim tiles == result.1.tiles

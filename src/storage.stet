@@ -43,6 +43,15 @@ spec fn is_replaceable(had: [u8]?) -> Bool {
   if had is some(contents) { contents.is_empty() or is_mosaic(contents) } else { true }
 }
 
+// Refuses a folder or a pipe without opening it, in the same words however the path is spelled.
+pub fn check_kind(path: Path) {
+  match io.stat(path)?.kind {
+    some(:folder) => fail io.error(path, :is_folder)
+    some(:pipe) => fail io.error(path, :not_file)
+    else => {}
+  }
+}
+
 pub fn open(path: Path) -> Reader {
   claim never uses files except [files.read]
   claim every contents: List<u8> {
@@ -63,6 +72,7 @@ pub fn open(path: Path) -> Reader {
 
   claim if succeeds { result.name() == path.display() }
 
+  check_kind(path)
   file = io.open(path)
   size = file.size()
   bytes = file.read_exact(0, min(size, header.size)) else fail Flaw.wrong_size
@@ -91,8 +101,7 @@ pub fn Reader.all_tiles(self) -> List<u8> {
   @file.read_exact(header.size, tile_count) else fail Flaw.wrong_size
 }
 
-// Returns a mosaic's header and tiles. It refuses the same files as `change_tiles`, in the same
-// way.
+// Returns a mosaic's header and tiles.
 pub fn load(path: Path) -> (Header, List<u8>) {
   claim never uses files except [files.read]
   claim if succeeds {
@@ -107,6 +116,10 @@ pub fn load(path: Path) -> (Header, List<u8>) {
 }
 
 fn read_contents(path: Path) -> List<u8> {
+  check_kind(path)
+
+  // A device isn't even read, since a terminal would wait for somebody to type.
+  if io.stat(path)?.kind is some(:char_device | :block_device) { fail Flaw.not_a_mosaic }
   io.read(path, max_bytes: file_size) catch io.Error { reason: :too_large, .. } {
     fail Flaw.too_large
   }
@@ -159,6 +172,7 @@ pub fn change_tiles<T: Owned, E>(
   claim never uses files except [files.read, save]
   claim before save(to, _) { to == (output else path) and not save called }
 
+  check_kind(path)  // This doesn't wait for the turn.
   is_in_place = if output is some(name) { is_same_place(path, name) } else { true }
   var outcome: T? = none
   save(output else path, had => {
@@ -201,6 +215,8 @@ fn save<E>(path: Path, make: fn([u8]?) -> List<u8> fails E | io.Error) {
   claim before try_to_save(_, _, _) {
     not try_to_save failed and every try_to_save returned is_saved { not is_saved }
   }
+
+  check_kind(path)
 
   // It's the same file throughout, even if a link to it is moved.
   target = file_details.resolve_link(path)
@@ -263,13 +279,8 @@ fn is_same_place(first: Path, second: Path) -> Bool {
   if first.display() == second.display() { return true }
   var places = [Set<Text>(), Set<Text>()]
   for which in order_of_looks {
-    place = io.real_path(if which == 0 { first } else { second }) catch io.Error {
-      reason: :missing | :not_folder,
-      ..,
-    } {
-      continue
-    }
-
+    path = if which == 0 { first } else { second }
+    place = io.real_path(path) catch io.Error { reason: :missing | :not_folder, .. } { continue }
     places[which].add(place)
   }
 
