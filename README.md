@@ -83,8 +83,9 @@ again, or a vandal may strike twice.
 To every command, a mosaic is a file that has a mosaic's exact size, 25,292 bytes, and an undamaged
 header, whatever its tiles hold. `build` makes a new file, fills an empty one or replaces a mosaic,
 without asking, and refuses any other file. So it won't replace a mosaic that's been cut short or
-added to, or has a damaged header. Remove that by hand, or choose another name. A pipe or a folder,
-as FILE or NAME, is refused at once, and the message says so.
+added to, or has a damaged header. Remove that by hand, or choose another name. A pipe or a folder
+as FILE is refused at once, and the message says which it is. So is one as NAME, except by a dry
+run.
 
 `scratch`, `splash`, `repaint`, `forge` and `restore` work in place. With `--output NAME`, they save
 the same result as NAME, with the same report and exit code, and only read FILE, which may be
@@ -94,7 +95,7 @@ refused. A missing folder isn't created, and a dry run saves nothing even with `
 
 A file that's replaced keeps its mode, even one that it's given during `restore`'s passes. If it's
 write-protected by then, it's refused as usual, and left as it is. But a change of mode in the last
-instant before the save, while the new tiles are being written to the disk, may be missed and undone.
+instant before the save, while the new tiles are being written, may be missed and undone.
 
 ## How it works
 
@@ -150,6 +151,8 @@ stop short of the disk: that a result really is saved is only tested, for every 
   the degree, the options and the seed.
 - **The caution** ends what `ask`, `read` or `restore` prints on standard output, unless it fails
   with an error.
+- **The warning** of one colour is given in just the cases above, once, and after the report, unless
+  the command fails with an error. That it reaches standard error is only tested.
 - **Forgeries.** `forge` prepares a mosaic that says its text, and then only spaces. Swapping in that
   mosaic's tiles is only tested.
 - **Other files.** `show`, `ask` and `read` change no file. No command tries to replace a file that
@@ -190,8 +193,8 @@ there, and in src/mending.stet and src/wholeness.stet.
 - That the lines are random, and that a seed repeats them.
 - That opening a mosaic reads only its header, and fetching a tile only that tile. A script checks
   what `ask` reads against the kernel's count.
-- The wording of the caution, the verdict's count of votes, the mark for a gap, and how a control
-  character is named.
+- The wording of the caution and the warning, the verdict's count of votes, the mark for a gap, and
+  how a control character is named.
 - The rest of a report: each line's direction, damage and vote, which are compared with a plain
   model, and that the tiles shown are the ones that it depends on.
 - That a real `restore` starts from the file's tiles, so that a dry run's whole report matches it,

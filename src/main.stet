@@ -85,6 +85,9 @@ fn run(command: Command) -> u8 {
 
   claim if succeeds and command is :ask(_, _, _) | :read(_, _) | :restore(_, _) { has_cautioned() }
 
+  // A warning comes once at most, and after the report.
+  claim before warn_of_colour() { has_cautioned() and not warn_of_colour called }
+
   // What's proved of these four holds of the commands, down to their exit codes.
   claim if succeeds {
     match command {
@@ -263,6 +266,12 @@ fn ask(path: Path, position: options.Position, settings: options.Ask) -> u8 {
     }
   }
 
+  claim if succeeds {
+    any recovery.query_file(_, surveyed, _, _) returned inspections {
+      (warn_of_colour called) == restorer.is_won_by_colour(inspections, surveyed.header.degree)
+    }
+  }
+
   // If the mosaic is untouched, or most lines are within their limit, it prints the right letter.
   claim every original: Original {
     if is_file_from(path, original) and position <= original.text.size {
@@ -332,6 +341,12 @@ fn read_all(path: Path, settings: options.Read) -> u8 {
   claim never uses files except [files.read]
   claim if succeeds { has_cautioned() }
 
+  claim if succeeds {
+    any storage.open returned opened {
+      (warn_of_colour called) == recovery.has_colour_won(opened.header.degree)
+    }
+  }
+
   // It prints the outcome of one query for each letter, and that's the right letter wherever the
   // mosaic is untouched, or most of the query's lines are within their limit.
   claim every original: Original {
@@ -379,6 +394,14 @@ fn restore(path: Path, settings: options.Restore) -> u8 {
       and printed == report.restoration(found, done, seed, settings.detail, settings.dry_run)
       and report.judges(printed, found, done.tiles, is_polynomial(done.tiles, found.degree))
       and result == if is_polynomial(done.tiles, found.degree) { 0 } else { 1 }
+  }
+
+  claim if succeeds {
+    last Plan.restore(plan, _) returned done
+      and (warn_of_colour called)
+        == (plan.degree > 0
+          and is_polynomial(done.tiles, plan.degree)
+          and every tile in done.tiles { tile == done.tiles[0] })
   }
 
   seed = choose_seed(settings.seed)

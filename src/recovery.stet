@@ -132,10 +132,14 @@ pub fn query_all(edit rng: random.Rng, found: Header, tiles: [u8], count: LineCo
     }
   }
 
+  claim result.is_won_by_colour == has_colour_won(found.degree)
+
   var answers = List<Element?>(), is_won_by_colour = false
   for index in 0..found.letter_count {
     // Each answer so far came from a query of its own.
     invariant answers.size == index and query_loaded.calls.size == index
+
+    invariant is_won_by_colour == has_colour_won(found.degree)
 
     // Later queries take nothing away from what's known of the earlier ones.
     invariant every original: Original {
@@ -159,6 +163,11 @@ pub fn query_all(edit rng: random.Rng, found: Header, tiles: [u8], count: LineCo
   }
 
   Reading { answers, is_won_by_colour }
+}
+
+// Whether one colour has won the vote for any letter so far.
+pub spec fn has_colour_won(degree: Degree) -> Bool {
+  any query_loaded returned inspections { restorer.is_won_by_colour(inspections, degree) }
 }
 
 // Whether this is the original of a header and tiles that have been loaded.

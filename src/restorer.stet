@@ -183,11 +183,19 @@ pub fn votes_for(inspections: [Inspection], value: Element) -> Size {
 // Whether more than half of the lines were corrected to the answer's value at every tile, as chalk
 // or paint would have them. At degree 0 every line is like that, so it doesn't count.
 pub fn is_won_by_colour(inspections: [Inspection], degree: Degree) -> Bool {
+  // A colour that most lines were corrected to is never anything but the answer.
+  claim result
+    == (degree > 0 and any value: Element {
+      2 * inspections.count(each => each.is_all(value)) > inspections.size
+    })
+
   value = answer(inspections) else return false
   degree > 0 and 2 * inspections.count(each => each.is_all(value)) > inspections.size
 }
 
 fn Inspection.is_all(self, value: Element) -> Bool {
+  claim result == (@correction is some(found) and every t in 0..order { found.values[t] == value })
+
   correction = @correction else return false
   correction.values.all(corrected => corrected == value)
 }

@@ -14,7 +14,8 @@ endless, _writer = os.pipe()
 # Returns what a command says as it refuses, which has to be at once and with no trace.
 def refusal(command):
     before = (sorted(os.listdir()), pathlib.Path("wall").read_bytes())
-    done = subprocess.run([program, *command.split()], stdin=endless, capture_output=True, timeout=20)
+    words = [program, *command.split()]
+    done = subprocess.run(words, stdin=endless, capture_output=True, timeout=20)
     assert (done.returncode, done.stdout) == (2, b""), (command, done)
     assert (sorted(os.listdir()), pathlib.Path("wall").read_bytes()) == before, command
     return done.stderr.decode()
