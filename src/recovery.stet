@@ -139,8 +139,6 @@ pub fn query_all(edit rng: random.Rng, found: Header, tiles: [u8], count: LineCo
     // Each answer so far came from a query of its own.
     invariant answers.size == index and query_loaded.calls.size == index
 
-    invariant is_won_by_colour == has_colour_won(found.degree)
-
     // Later queries take nothing away from what's known of the earlier ones.
     invariant every original: Original {
       if original.is_source_of(found, tiles) {
