@@ -8,14 +8,14 @@ import server/scenarios {
 }
 
 // Runs a test's commands on a machine where the mosaic `m` says "Carpe diem".
-fn with_mosaic(scene: fn()) {
+pub fn with_mosaic(scene: fn()) {
   scenarios.run(main, autostart: false, files: [("notes", "precious")], () => {
     expect run_command("build m 'Carpe diem'").exit_code == 0
     scene()
   })
 }
 
-fn refused(message: Str) -> CommandResult {
+pub fn refused(message: Str) -> CommandResult {
   CommandResult { exit_code: 2, stderr: "mosaic: {message}\n" }
 }
 
