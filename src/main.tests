@@ -1488,3 +1488,33 @@ test "a dry run refuses a write-protected file that isn't a mosaic in the real r
     expect run_command("restore notes") == refused("the file isn't a mosaic")
   })
 }
+
+test "when two things are wrong, the refusals come in a fixed order" with scenarios {
+  with_mosaic(() => {
+    write_file("d/notes", "Lesson one\n")
+    write_file("e/notes", "Lesson two\n")
+    write_file("long", contents("m") + [0])
+    write_file("locked", contents("m"))
+    write_protect("locked")
+    for (command, message) in [
+      // A folder as FILE comes first, except for a forgery's text.
+      ("build d ''", "\"d\": it's a folder"),
+      ("forge d ''", "the text is empty"),
+      ("scratch d --output e", "\"d\": it's a folder"),
+      ("build notes ''", "the text is empty"),
+      // A vandal needs its turn at NAME before it reads FILE, but `restore` reads FILE first.
+      ("scratch notes --output e", "\"e\": it's a folder"),
+      ("scratch notes --output locked", "\"locked\": access is denied"),
+      ("restore notes --output e", "the file isn't a mosaic"),
+      ("restore notes --output locked", "the file isn't a mosaic"),
+      // What FILE holds comes before what NAME holds, and that before what the vandal was asked.
+      ("scratch long --output notes", "the file is too large to be a mosaic"),
+      ("scratch notes --output long", "the file isn't a mosaic"),
+      ("scratch x --output long", "\"x\": no such file or folder"),
+      ("splash m --letter 11 --output notes", output_wont_replace),
+      ("splash m --letter 11 --output long", output_wont_replace),
+    ] {
+      expect run_command(command) == refused(message)
+    }
+  })
+}
