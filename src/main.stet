@@ -6,7 +6,7 @@ import system
 import terminal
 import unix { Terminal }
 import ./alphabet
-import ./field { Element, order }
+import ./field { order }
 import ./header { Flaw, Header }
 import ./mending { Plan, Restoration }
 import ./options { Command }
@@ -16,7 +16,10 @@ import ./recovery { Original, is_query }
 import ./reed_muller { Degree, capacity, max_degree }
 import ./report
 import ./restorer
-import ./storage
+import ./storage/loading
+import ./storage/places
+import ./storage/saving
+import ./storage/turns
 import ./vandal
 import ./wholeness { is_polynomial }
 
@@ -32,7 +35,7 @@ type Refusal { message: Text }
 
 fn main() -> u8 {
   // A file is only ever written in these two places.
-  claim never uses files except [files.read, storage.create, storage.change_tiles]
+  claim never uses files except [files.read, saving.create, saving.change_tiles]
 
   // It runs the command that was parsed, and exits with that command's code.
   claim run called or cli.read<Command> failed _
@@ -48,12 +51,12 @@ fn main() -> u8 {
     message = match e {
       Refusal(refusal) => refusal.message
       Flaw(flaw) => "the file {flaw.message}"
-      storage.WontReplace(refusal) =>
+      saving.WontReplace(refusal) =>
         "{refusal.subject} won't replace the file, which isn't a mosaic of the exact size with an "
           + "undamaged header: you can remove it or choose another name"
-      storage.OverSystemLimit(_) =>
+      turns.OverSystemLimit(_) =>
         "the mosaic can't be saved within this system's limit on the size of a file"
-      storage.MaybeSaved(failure) =>
+      turns.MaybeSaved(failure) =>
         "{failure.cause}. The mosaic may have been saved, and should be checked before trying again"
       io.Error(error) => "{error}"
     }
@@ -66,13 +69,13 @@ fn run(command: Command) -> u8 {
   // Looking at a mosaic changes no file, and nor does a dry run.
   claim if command is :show(_) | :ask(_, _, _) | :read(_, _)
       or (command is :restore(_, settings) and settings.dry_run) {
-    storage.create never called and storage.change_tiles never called
+    saving.create never called and saving.change_tiles never called
   }
 
   // A change starts from FILE, and if there's a NAME, that's the only path that it's saved to.
-  claim storage.create.calls.size <= if command is :build(_, _, _) { 1 } else { 0 }
-  claim storage.change_tiles.calls.size <= 1
-  claim before storage.change_tiles(from, to, _) {
+  claim saving.create.calls.size <= if command is :build(_, _, _) { 1 } else { 0 }
+  claim saving.change_tiles.calls.size <= 1
+  claim before saving.change_tiles(from, to, _) {
     match command {
       :scratch(file, settings) => from == file.path() and to == settings.output?.path()
       :splash(file, settings) => from == file.path() and to == settings.output?.path()
@@ -123,13 +126,13 @@ fn run(command: Command) -> u8 {
 }
 
 fn build(path: Path, text: Text?, settings: options.Build) {
-  claim before storage.create(to, written, tiles) {
+  claim before saving.create(to, written, tiles) {
     to == path and any decode_text returned letters { written.hides(tiles, letters) }
   }
 
-  claim if succeeds { storage.create returned _ }
+  claim if succeeds { saving.create returned _ }
 
-  storage.check_kind(path)  // This doesn't wait for the text.
+  places.check_kind(path)  // This doesn't wait for the text.
   letters =
     decode_text(if text is some(given) { system.raw_name_bytes(given) } else { read_input() })
   degree = choose_degree(letters.size, settings.degree)
@@ -138,7 +141,7 @@ fn build(path: Path, text: Text?, settings: options.Build) {
   values = symbols.spell(letters) else panic("the alphabet was made for these letters")
 
   new_header = Header { degree, letter_count: letters.size, alphabet: symbols }
-  storage.create(path, new_header, reed_muller.encode(values, degree))
+  saving.create(path, new_header, reed_muller.encode(values, degree))
   Console.print("Hid {letters.size.with_noun("letter")} in {tile_count.with_commas()} tiles.")
   Console.print(report.limit_sentence(degree))
 }
@@ -146,7 +149,7 @@ fn build(path: Path, text: Text?, settings: options.Build) {
 fn show(path: Path) {
   claim never uses files except [files.read]
 
-  mosaic = storage.open(path)
+  mosaic = loading.open(path)
   tiles = mosaic.all_tiles()
   if terminal.palette(:output) is :ansi256 | :true_color {
     is_wide = Terminal.size(:output) is :ok(columns, _) and columns >= order
@@ -193,7 +196,7 @@ fn repaint(path: Path, settings: options.Repaint) {
 fn forge(path: Path, text: Str, settings: options.Forge) {
   // The tiles that it swaps in are from a forgery of the text, made for the file's own header.
   claim before vandal.forge(_, _, _, forgery) {
-    last storage.source_header returned found
+    last loading.source_header returned found
       and any decode_text returned letters { is_forgery(forgery, found, letters) }
   }
 
@@ -235,10 +238,10 @@ fn vandalise<E>(
   requested_seed: Int?,
   act: readonly fn(Header, edit [u8], edit random.Rng) fails E,
 ) {
-  claim before Console.print(_) { storage.change_tiles returned _ }
+  claim before Console.print(_) { saving.change_tiles returned _ }
 
   seed = choose_seed(requested_seed)
-  changed = storage.change_tiles(path, output, (found, edit tiles) => {
+  changed = saving.change_tiles(path, output, (found, edit tiles) => {
     before = copy tiles
     var rng = random.new(seed)
     act(found, edit tiles, edit rng)
@@ -252,7 +255,7 @@ fn vandalise<E>(
 fn ask(path: Path, position: options.Position, settings: options.Ask) -> u8 {
   // It reads the header, and then only the tiles that one survey asks for.
   claim restorer.survey.calls.size <= 1
-  claim never uses files except [storage.open, recovery.query_file]
+  claim never uses files except [loading.open, recovery.query_file]
   claim if succeeds { has_cautioned() }
 
   // Whatever the lines hold, it gives an answer only if they have a majority.
@@ -289,7 +292,7 @@ fn ask(path: Path, position: options.Position, settings: options.Ask) -> u8 {
     }
   }
 
-  mosaic = storage.open(path)
+  mosaic = loading.open(path)
   point = locate(mosaic.header, position)
   seed = choose_seed(settings.seed)
   var rng = random.new(seed)
@@ -342,7 +345,7 @@ fn read_all(path: Path, settings: options.Read) -> u8 {
   claim if succeeds { has_cautioned() }
 
   claim if succeeds {
-    any storage.open returned opened {
+    any loading.open returned opened {
       (warn_of_colour called) == recovery.has_colour_won(opened.header.degree)
     }
   }
@@ -365,7 +368,7 @@ fn read_all(path: Path, settings: options.Read) -> u8 {
     }
   }
 
-  mosaic = storage.open(path)
+  mosaic = loading.open(path)
   tiles = mosaic.all_tiles()
   seed = choose_seed(settings.seed)
   var rng = random.new(seed)
@@ -378,15 +381,15 @@ fn read_all(path: Path, settings: options.Read) -> u8 {
 
 fn restore(path: Path, settings: options.Restore) -> u8 {
   // It saves at most once, and has no report if that fails.
-  claim never uses files except [files.read, storage.change_tiles]
-  claim storage.change_tiles.calls.size <= if settings.dry_run { 0 } else { 1 }
+  claim never uses files except [files.read, saving.change_tiles]
+  claim saving.change_tiles.calls.size <= if settings.dry_run { 0 } else { 1 }
   claim if fails { Console.print never called }
   claim if succeeds { has_cautioned() }
 
   // Dry or not, it reports the same plan's work, and calls the result whole exactly when it is.
   claim if succeeds {
     last choose_seed returned seed
-      and last storage.source_header returned found
+      and last loading.source_header returned found
       and last Plan.restore(plan, _) returned done
       and plan
         == Plan { degree: found.degree, lines: settings.lines, passes: settings.passes, seed }
@@ -421,18 +424,18 @@ fn restore(path: Path, settings: options.Restore) -> u8 {
 
 fn rehearse(path: Path, settings: options.Restore, seed: Int) -> (Header, Restoration) {
   claim before Plan.restore(_, tiles) {
-    last storage.load(from) returned loaded and from == path and tiles == loaded.1
+    last loading.load(from) returned loaded and from == path and tiles == loaded.1
   }
 
-  (found, tiles) = storage.load(path)
+  (found, tiles) = loading.load(path)
   (found, plan_for(found, settings, seed).restore(tiles))
 }
 
 // All of the passes are made in one turn at the file that's saved, so no vandal's work is lost.
 fn restore_and_save(path: Path, settings: options.Restore, seed: Int) -> (Header, Restoration) {
   // It begins as a dry run does, so both refuse what isn't a mosaic in the same words.
-  _ = storage.load(path)
-  storage.change_tiles(path, settings.output?.path(), (found, edit tiles) => {
+  _ = loading.load(path)
+  saving.change_tiles(path, settings.output?.path(), (found, edit tiles) => {
     // The tiles that are handed over to be saved are the ones that are reported.
     claim tiles == result.1.tiles
 

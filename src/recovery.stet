@@ -7,7 +7,7 @@ import ./plane { Point, tile_count }
 import ./polynomial { item }
 import ./reed_muller { Degree, letter_point }
 import ./restorer { Inspection, LineCount, is_survey, is_taken_from }
-import ./storage { Reader }
+import ./storage/loading { Reader }
 
 // A file's contents, with what the restorer can't see: the text and the clean tiles that it was
 // built from. Only claims use this.
