@@ -10,6 +10,7 @@ pub type OverSystemLimit {}
 // A save failed, but perhaps only after the new file had taken its name.
 pub data MaybeSaved { cause: io.Error }
 
+data Permissions { mode: Int, user: Int, group: Int }
 type PermissionsChanged {}
 
 // Waits for the turn at a file, and replaces what it had with what `make` returns for that. Every
@@ -32,8 +33,8 @@ pub fn save<E>(path: Path, make: fn([u8]?) -> List<u8> fails E | io.Error) {
   while not try_to_save(path, target, make) {}
 }
 
-// An update gives the new file the permissions that the old one had when the turn began. So if
-// they've changed, this gives up and returns false. Another try keeps them, or is refused for them.
+// Returns false if it gave up because the file's permissions changed. Another try keeps the new
+// ones, or is refused for them.
 fn try_to_save<E>(
   path: Path,
   target: Path,
@@ -42,42 +43,54 @@ fn try_to_save<E>(
   claim io.update.calls.size <= 1
   claim if succeeds { result == (io.update returned _) }
 
-  var is_made = false
+  take_turn(path, target, make) catch PermissionsChanged(_) { return false }
+  true
+}
+
+// Updates `target`, which is where the user's `path` leads. An update gives the new file the
+// permissions that the old one had when the turn began, so this fails if it would undo a change.
+fn take_turn<E>(path: Path, target: Path, make: fn([u8]?) -> List<u8> fails E | io.Error) {
+  var has_begun_writing = false
   {
     expected = permissions(target)
     io.update(target, max_bytes: file_size, had => {
       // What's claimed of `make` holds of what's saved.
       claim if succeeds {
-        last call(given, _) returned made and given == had and result == made
+        last make_contents(given, _) returned made and given == had and result == made
       }
 
-      if permissions(target) != expected { fail PermissionsChanged {} }
-      contents = call(had, make)
-      if permissions(target) != expected { fail PermissionsChanged {} }
-      is_made = true
+      // They may have changed during the wait, and then the update has taken other ones.
+      check_permissions(target, expected)
+      contents = make_contents(had, make)
+
+      // They may also have changed during the work, which can take seconds.
+      check_permissions(target, expected)
+      has_begun_writing = true
       contents
-    }) catch PermissionsChanged(_) {
-      return false
-    }
+    })
   } catch io.Error(error) {
     // A message names the file as the user did.
     cause = if error.path == target.display() { io.error(path, error.reason) } else { error }
 
-    // Any other reason means that the file is as it was.
-    if is_made and cause.reason is :other { fail MaybeSaved { cause } }
+    // Once the new file has taken its name, an update reports every failure as `:other`.
+    if has_begun_writing and cause.reason is :other { fail MaybeSaved { cause } }
     fail cause
   }
-
-  true
 }
 
 // This has a name so that a claim can say what `make` was given, and what it returned.
-fn call<E>(had: [u8]?, make: fn([u8]?) -> List<u8> fails E | io.Error) -> List<u8> { make(had) }
+fn make_contents<E>(had: [u8]?, make: fn([u8]?) -> List<u8> fails E | io.Error) -> List<u8> {
+  make(had)
+}
 
-// Returns a file's mode, owner and group, or none if it's missing.
-fn permissions(path: Path) -> (Int, Int, Int)? {
+fn check_permissions(path: Path, expected: Permissions?) {
+  if permissions(path) != expected { fail PermissionsChanged {} }
+}
+
+// Returns none if the file is missing.
+fn permissions(path: Path) -> Permissions? {
   found = try file_details.metadata(path, follow: true)
-  (found.mode, found.user, found.group)
+  Permissions { mode: found.mode, user: found.user, group: found.group }
 }
 
 // An update is `too_large` if the file is too long to read, but also if the system refuses a write.
