@@ -4,7 +4,7 @@ import ../header { Flaw, Header, file_size }
 import ../plane { tile_count }
 import ./loading
 import ./places
-import ./turns
+import ./turns { Existing }
 
 // The file has something in it, and isn't a mosaic, so it may be somebody's work. Each case
 // names what would have replaced it.
@@ -18,9 +18,14 @@ spec fn is_mosaic(contents: [u8]) -> Bool {
   contents.size == file_size and any found: Header { found.is_start_of(contents) }
 }
 
+// Whether the file was a mosaic, and still has the same header and size.
+spec fn is_same_mosaic(before: [u8], after: [u8]) -> Bool {
+  is_mosaic(before) and after.size == before.size and after[..header.size] == before[..header.size]
+}
+
 // Whether a file is missing, empty or a mosaic, so that nobody's work is lost with it.
-spec fn is_replaceable(had: [u8]?) -> Bool {
-  if had is some(contents) { contents.is_empty() or is_mosaic(contents) } else { true }
+spec fn is_replaceable(had: Existing) -> Bool {
+  had is :missing or (had is :contents(bytes) and (bytes.is_empty() or is_mosaic(bytes)))
 }
 
 // Saves a new mosaic. It may replace an older one, whatever its tiles hold, but no other contents.
@@ -42,22 +47,11 @@ pub fn create(path: Path, new_header: Header, tiles: [u8]) {
 
     check_replaceable(had, :by_build)
     concat([new_header.encode(), tiles])
-  }) catch io.Error { reason: :too_large, .. } {
-    turns.fail_too_large(path, WontReplace.by_build)
-  }
-}
-
-fn check_replaceable(had: [u8]?, refusal: WontReplace) {
-  if had is some(contents) and not contents.is_empty() {
-    _ = header.decode(contents, contents.size) catch Flaw(_) { fail refusal }
-  }
+  })
 }
 
 // Lets `change` edit a mosaic's tiles but not its header, and returns what that returned. The
 // result is saved as `output`, or in place if there's none.
-//
-// The mosaic is read during the turn at the file that's saved. If that's the mosaic itself, it's
-// never looked up a second time, since a link may lead to another one by then.
 pub fn change_tiles<T: Owned, E>(
   path: Path,
   output: Path?,
@@ -67,37 +61,69 @@ pub fn change_tiles<T: Owned, E>(
   claim before turns.save(to, _) { to == (output else path) and not turns.save called }
 
   places.check_kind(path)  // This doesn't wait for the turn.
-  is_in_place = if output is some(name) { places.is_same_place(path, name) } else { true }
-  var outcome: T? = none
-  turns.save(output else path, had => {
-    claim if succeeds and is_in_place { had is some(before) and is_same_mosaic(before, result) }
+  outcome = if output is some(name) and not places.is_same_place(path, name) {
+    change_copy(path, name, change)
+  } else {
+    change_in_place(path, output else path, change)
+  }
 
-    // Under another name, nobody's work is lost, and the header and size are the source's.
-    claim if succeeds and not is_in_place {
+  outcome else panic("a save only succeeds after its closure has")
+}
+
+// `path` and `name` are two spellings of one place. The tiles come from the very file that's
+// replaced, and `path` isn't followed again, since a link may lead to another mosaic by then.
+fn change_in_place<T: Owned, E>(
+  path: Path,
+  name: Path,
+  change: readonly fn(Header, edit [u8]) -> T fails E,
+) -> T? {
+  var outcome: T? = none
+  turns.save(name, had => {
+    claim if succeeds { had is :contents(before) and is_same_mosaic(before, result) }
+
+    var contents = match had {
+      :contents(bytes) => copy bytes
+      :missing => fail io.error(path, :missing)
+      :overlong => fail Flaw.too_large
+    }
+
+    outcome = change(loading.source_header(contents), edit contents[header.size..])
+    contents
+  })
+
+  outcome
+}
+
+// The mosaic is read during the turn at `name`. A flaw in it is refused before what `name` holds.
+fn change_copy<T: Owned, E>(
+  path: Path,
+  name: Path,
+  change: readonly fn(Header, edit [u8]) -> T fails E,
+) -> T? {
+  var outcome: T? = none
+  turns.save(name, had => {
+    // Nobody's work is lost, and the header and size are the source's.
+    claim if succeeds {
       is_replaceable(had)
         and any io.read(from, _) returned before { from == path and is_same_mosaic(before, result) }
     }
 
-    var contents = if is_in_place {
-      copy (had else fail io.error(path, :missing))
-    } else {
-      loading.read_contents(path)
-    }
-
+    var contents = loading.read_contents(path)
     found = loading.source_header(contents)
-    if not is_in_place { check_replaceable(had, :by_output) }
+    check_replaceable(had, :by_output)
     outcome = change(found, edit contents[header.size..])
     contents
-  }) catch io.Error { reason: :too_large, .. } {
-    if is_in_place { turns.fail_too_large(output else path, Flaw.too_large) }
-    _ = loading.load(path)  // A flaw in the source comes first here too.
-    turns.fail_too_large(output else path, WontReplace.by_output)
-  }
+  })
 
-  outcome else panic("an update only succeeds after its closure has")
+  outcome
 }
 
-// Whether the file was a mosaic, and still has the same header and size.
-spec fn is_same_mosaic(before: [u8], after: [u8]) -> Bool {
-  is_mosaic(before) and after.size == before.size and after[..header.size] == before[..header.size]
+fn check_replaceable(had: Existing, refusal: WontReplace) {
+  match had {
+    :missing => {}
+    :contents(bytes) => if not bytes.is_empty() {
+      _ = header.decode(bytes, bytes.size) catch Flaw(_) { fail refusal }
+    }
+    :overlong => fail refusal
+  }
 }

@@ -4,6 +4,9 @@ import io
 import ../header { file_size }
 import ./places
 
+// What a save finds under its name. A file that's longer than a mosaic isn't read.
+pub type Existing = missing | contents([u8]) | overlong
+
 // The system won't let a file be as large as a mosaic is.
 pub type OverSystemLimit {}
 
@@ -14,8 +17,8 @@ data Permissions { mode: Int, user: Int, group: Int }
 type PermissionsChanged {}
 
 // Waits for the turn at a file, and replaces what it had with what `make` returns for that. Every
-// mosaic is saved through here.
-pub fn save<E>(path: Path, make: fn([u8]?) -> List<u8> fails E | io.Error) {
+// mosaic is saved through here. `make` has to refuse an overlong file, in its own words.
+pub fn save<E>(path: Path, make: fn(Existing) -> List<u8> fails E | io.Error) {
   claim never uses files except [files.read, io.update]
   claim before io.update(to, _, _, _) {
     last file_details.resolve_link(link) returned found and link == path and to == found
@@ -23,14 +26,20 @@ pub fn save<E>(path: Path, make: fn([u8]?) -> List<u8> fails E | io.Error) {
 
   // It only tries again if each earlier try was given up.
   claim before try_to_save(_, _, _) {
-    not try_to_save failed and every try_to_save returned is_saved { not is_saved }
+    not try_to_save failed and every try_to_save returned has_saved { not has_saved }
   }
 
   places.check_kind(path)
 
   // It's the same file throughout, even if a link to it is moved.
   target = file_details.resolve_link(path)
-  while not try_to_save(path, target, make) {}
+  loop {
+    is_saved = try_to_save(path, target, make) catch io.Error { reason: :too_large, .. } {
+      fail_too_large(path, make)
+    }
+
+    if is_saved { return }
+  }
 }
 
 // Returns false if it gave up because the file's permissions changed. Another try keeps the new
@@ -38,7 +47,7 @@ pub fn save<E>(path: Path, make: fn([u8]?) -> List<u8> fails E | io.Error) {
 fn try_to_save<E>(
   path: Path,
   target: Path,
-  make: fn([u8]?) -> List<u8> fails E | io.Error,
+  make: fn(Existing) -> List<u8> fails E | io.Error,
 ) -> Bool {
   claim io.update.calls.size <= 1
   claim if succeeds { result == (io.update returned _) }
@@ -49,19 +58,19 @@ fn try_to_save<E>(
 
 // Updates `target`, which is where the user's `path` leads. An update gives the new file the
 // permissions that the old one had when the turn began, so this fails if it would undo a change.
-fn take_turn<E>(path: Path, target: Path, make: fn([u8]?) -> List<u8> fails E | io.Error) {
+fn take_turn<E>(path: Path, target: Path, make: fn(Existing) -> List<u8> fails E | io.Error) {
   var has_begun_writing = false
   {
     expected = permissions(target)
-    io.update(target, max_bytes: file_size, had => {
+    io.update(target, max_bytes: file_size, bytes => {
       // What's claimed of `make` holds of what's saved.
       claim if succeeds {
-        last make_contents(given, _) returned made and given == had and result == made
+        last make_contents(given, _) returned made and given == existing(bytes) and result == made
       }
 
       // They may have changed during the wait, and then the update has taken other ones.
       check_permissions(target, expected)
-      contents = make_contents(had, make)
+      contents = make_contents(existing(bytes), make)
 
       // They may also have changed during the work, which can take seconds.
       check_permissions(target, expected)
@@ -78,8 +87,12 @@ fn take_turn<E>(path: Path, target: Path, make: fn([u8]?) -> List<u8> fails E | 
   }
 }
 
+fn existing(bytes: [u8]?) -> Existing {
+  if bytes is some(found) { :contents(found) } else { :missing }
+}
+
 // This has a name so that a claim can say what `make` was given, and what it returned.
-fn make_contents<E>(had: [u8]?, make: fn([u8]?) -> List<u8> fails E | io.Error) -> List<u8> {
+fn make_contents<E>(had: Existing, make: fn(Existing) -> List<u8> fails E | io.Error) -> List<u8> {
   make(had)
 }
 
@@ -94,8 +107,12 @@ fn permissions(path: Path) -> Permissions? {
 }
 
 // An update is `too_large` if the file is too long to read, but also if the system refuses a write.
-pub fn fail_too_large<E>(path: Path, take if_too_long: E) -> never
+fn fail_too_large<E>(path: Path, make: fn(Existing) -> List<u8> fails E | io.Error) -> never
     fails E | OverSystemLimit | io.Error {
-  if io.stat(path) is some(found) and found.size > file_size { fail if_too_long }
+  if io.stat(path) is some(found) and found.size > file_size {
+    _ = make(:overlong)
+    panic("every command refuses an overlong file")
+  }
+
   fail OverSystemLimit {}
 }
