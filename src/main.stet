@@ -88,6 +88,9 @@ fn run(command: Command) -> u8 {
 
   claim if succeeds and command is :ask(_, _, _) | :read(_, _) | :restore(_, _) { has_cautioned() }
 
+  // A forgery is of the text that was decoded.
+  claim before forge(_, letters, _) { last decode_text returned decoded and letters == decoded }
+
   // A warning comes once at most, and after the report.
   claim before warn_of_colour() { has_cautioned() and not warn_of_colour called }
 
@@ -111,18 +114,29 @@ fn run(command: Command) -> u8 {
   }
 
   match command {
-    :build(file, text, settings) => build(file.path(), text, settings)
-    :show(file) => show(file.path())
-    :scratch(file, settings) => scratch(file.path(), settings)
-    :splash(file, settings) => splash(file.path(), settings)
-    :repaint(file, settings) => repaint(file.path(), settings)
-    :forge(file, text, settings) => forge(file.path(), text, settings)
-    :ask(file, position, settings) => return ask(file.path(), position, settings)
-    :read(file, settings) => return read_all(file.path(), settings)
-    :restore(file, settings) => return restore(file.path(), settings)
+    :build(file, text, settings) => build(checked_path(file), text, settings)
+    :show(file) => show(checked_path(file))
+    :scratch(file, settings) => scratch(checked_path(file), settings)
+    :splash(file, settings) => splash(checked_path(file), settings)
+    :repaint(file, settings) => repaint(checked_path(file), settings)
+    :forge(file, text, settings) => {
+      letters = decode_text(system.raw_name_bytes(text))  // Only this is refused before FILE.
+      forge(checked_path(file), letters, settings)
+    }
+    :ask(file, position, settings) => return ask(checked_path(file), position, settings)
+    :read(file, settings) => return read_all(checked_path(file), settings)
+    :restore(file, settings) => return restore(checked_path(file), settings)
   }
 
   0
+}
+
+// Refuses a folder or a pipe as FILE, before a command opens it, or waits for input or for a turn.
+fn checked_path(file: cli.File) -> Path {
+  claim if succeeds { result == file.path() }
+
+  places.check_kind(file.path())
+  file.path()
 }
 
 fn build(path: Path, text: Text?, settings: options.Build) {
@@ -132,7 +146,6 @@ fn build(path: Path, text: Text?, settings: options.Build) {
 
   claim if succeeds { saving.create returned _ }
 
-  places.check_kind(path)  // This doesn't wait for the text.
   letters =
     decode_text(if text is some(given) { system.raw_name_bytes(given) } else { read_input() })
   degree = choose_degree(letters.size, settings.degree)
@@ -193,14 +206,12 @@ fn repaint(path: Path, settings: options.Repaint) {
   })
 }
 
-fn forge(path: Path, text: Str, settings: options.Forge) {
+fn forge(path: Path, letters: [Char], settings: options.Forge) {
   // The tiles that it swaps in are from a forgery of the text, made for the file's own header.
   claim before vandal.forge(_, _, _, forgery) {
-    last loading.source_header returned found
-      and any decode_text returned letters { is_forgery(forgery, found, letters) }
+    last loading.source_header returned found and is_forgery(forgery, found, letters)
   }
 
-  letters = decode_text(system.raw_name_bytes(text))
   vandalise(path, settings.output?.path(), settings.seed, (found, edit tiles, edit rng) => {
     vandal.forge(edit tiles, edit rng, settings.percent, encode_forgery(found, letters))
   })
@@ -386,6 +397,13 @@ fn restore(path: Path, settings: options.Restore) -> u8 {
   claim if fails { Console.print never called }
   claim if succeeds { has_cautioned() }
 
+  // A dry run works on the file's tiles.
+  claim before Plan.restore(_, tiles) {
+    if settings.dry_run {
+      last loading.load(from) returned loaded and from == path and tiles == loaded.1
+    }
+  }
+
   // Dry or not, it reports the same plan's work, and calls the result whole exactly when it is.
   claim if succeeds {
     last choose_seed returned seed
@@ -408,8 +426,11 @@ fn restore(path: Path, settings: options.Restore) -> u8 {
   }
 
   seed = choose_seed(settings.seed)
+
+  // Dry or not, it begins by loading FILE, so both refuse what isn't a mosaic in the same words.
+  (first_header, first_tiles) = loading.load(path)
   (found, done) = if settings.dry_run {
-    rehearse(path, settings, seed)
+    (first_header, plan_for(first_header, settings, seed).restore(first_tiles))
   } else {
     restore_and_save(path, settings, seed)
   }
@@ -422,19 +443,9 @@ fn restore(path: Path, settings: options.Restore) -> u8 {
   if done.is_whole { 0 } else { exit_not_whole }
 }
 
-fn rehearse(path: Path, settings: options.Restore, seed: Int) -> (Header, Restoration) {
-  claim before Plan.restore(_, tiles) {
-    last loading.load(from) returned loaded and from == path and tiles == loaded.1
-  }
-
-  (found, tiles) = loading.load(path)
-  (found, plan_for(found, settings, seed).restore(tiles))
-}
-
-// All of the passes are made in one turn at the file that's saved, so no vandal's work is lost.
+// The tiles are read again, and all of the passes are made, in one turn at the file that's saved.
+// So no vandal's work is lost.
 fn restore_and_save(path: Path, settings: options.Restore, seed: Int) -> (Header, Restoration) {
-  // It begins as a dry run does, so both refuse what isn't a mosaic in the same words.
-  _ = loading.load(path)
   saving.change_tiles(path, settings.output?.path(), (found, edit tiles) => {
     // The tiles that are handed over to be saved are the ones that are reported.
     claim tiles == result.1.tiles

@@ -14,6 +14,8 @@ pub spec fn is_file_of(contents: [u8], found: Header, tiles: [u8]) -> Bool {
   contents.size == file_size and found.is_start_of(contents) and contents[header.size..] == tiles
 }
 
+// Reads only the header. A file of any other size is `wrong_size` here, since its header can still
+// tell a mosaic that was added to from a file that never was one.
 pub fn open(path: Path) -> Reader {
   claim never uses files except [files.read]
   claim every contents: List<u8> {
@@ -34,7 +36,6 @@ pub fn open(path: Path) -> Reader {
 
   claim if succeeds { result.name() == path.display() }
 
-  places.check_kind(path)
   file = io.open(path)
   size = file.size()
   bytes = file.read_exact(0, min(size, header.size)) else fail Flaw.wrong_size
@@ -77,8 +78,10 @@ pub fn load(path: Path) -> (Header, List<u8>) {
   (found, copy contents[header.size..])
 }
 
+// This stops at a mosaic's size, before any header is decoded. So unlike `open`, all that it can
+// say of a longer file is that it's `too_large`.
 pub fn read_contents(path: Path) -> List<u8> {
-  places.check_kind(path)
+  places.check_kind(path)  // It may have become a pipe while the command waited for its turn.
 
   // A device isn't even read, since a terminal would wait for somebody to type.
   if io.stat(path)?.kind is some(:char_device | :block_device) { fail Flaw.not_a_mosaic }

@@ -1,4 +1,12 @@
 // Saves new and changed mosaics, and decides which files they may replace.
+//
+// By now FILE is known not to be a folder or a pipe. A save's own refusals come in this order:
+//
+// 1. The file that's to be saved is a folder or a pipe, or is write-protected.
+// 2. The mosaic that's to be changed is missing, or isn't one.
+// 3. The file that's to be saved has something in it, and isn't a mosaic.
+// 4. The change itself is refused, as when a forgery is too long.
+// 5. The new file can't be written.
 import io
 import ../header { Flaw, Header, file_size }
 import ../plane { tile_count }
@@ -60,7 +68,6 @@ pub fn change_tiles<T: Owned, E>(
   claim never uses files except [files.read, turns.save]
   claim before turns.save(to, _) { to == (output else path) and not turns.save called }
 
-  places.check_kind(path)  // This doesn't wait for the turn.
   outcome = if output is some(name) and not places.is_same_place(path, name) {
     change_copy(path, name, change)
   } else {
@@ -94,7 +101,7 @@ fn change_in_place<T: Owned, E>(
   outcome
 }
 
-// The mosaic is read during the turn at `name`. A flaw in it is refused before what `name` holds.
+// The mosaic at `path` is read during the turn at `name`.
 fn change_copy<T: Owned, E>(
   path: Path,
   name: Path,
