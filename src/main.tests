@@ -19,9 +19,11 @@ pub fn refused(message: Str) -> CommandResult {
   CommandResult { exit_code: 2, stderr: "mosaic: {message}\n" }
 }
 
-const wont_replace =
-  "build won't replace the file, which isn't a mosaic of the exact size with an undamaged header: "
-    + "you can remove it or choose another name"
+// The subject is "build" or "--output".
+fn wont_replace(subject: Str) -> Text {
+  "{subject} won't replace the file, which isn't a mosaic of the exact size with an undamaged "
+    + "header: you can remove it or choose another name"
+}
 
 fn contents(path: Str) -> List<u8> { read_file_bytes(path) else panic("{path} is missing") }
 
@@ -111,8 +113,8 @@ test "a file that isn't a mosaic is neither read nor replaced" with scenarios {
   with_mosaic(() => {
     write_file("large", "a".repeat(30_000))
     expect run_command("ask notes 1") == refused("the file isn't a mosaic")
-    expect run_command("build notes a") == refused(wont_replace)
-    expect run_command("build large a") == refused(wont_replace)
+    expect run_command("build notes a") == refused(wont_replace("build"))
+    expect run_command("build large a") == refused(wont_replace("build"))
     expect read_file("notes") == "precious" and contents("large").size == 30_000
   })
 }
@@ -126,8 +128,8 @@ test "a build keeps notes, even if they begin like a mosaic" with scenarios {
   )
   with_mosaic(() => {
     write_file("notes", notes)
-    expect run_command("build notes 'Carpe diem'") == refused(wont_replace)
-    expect run_command("build notes", input: "Carpe diem\n") == refused(wont_replace)
+    expect run_command("build notes 'Carpe diem'") == refused(wont_replace("build"))
+    expect run_command("build notes", input: "Carpe diem\n") == refused(wont_replace("build"))
     reading = run_command("read notes --seed 1")
     expect reading.exit_code == 2 and reading.stdout.is_empty()
     expect read_file("notes") == notes
@@ -173,18 +175,19 @@ test "a build names a folder or a write-protected file as such, whatever it hold
 
 test "a build replaces a mosaic with damaged tiles, but not one that's cut or has a damaged header"
     with scenarios {
-  wrecked_from = each(8, 642, 643, header.file_size)
+  wrecked_from = each(8, header.size - 1, header.size, header.file_size)
   with_mosaic(() => {
     built = run_command("build fresh Veni")
     whole = contents("m")
-    for size in [0, 8, 9, 642, 643, 1000, whole.size - 1, whole.size] {
+    for size in [0, 8, 9, header.size - 1, header.size, 1000, whole.size - 1, whole.size] {
       var bytes = copy whole[..size]
       if wrecked_from < size { bytes[wrecked_from..].fill(255) }
       write_file("m", bytes)
-      if size == 0 or (size == whole.size and wrecked_from >= 643) {
+      if size == 0 or (size == whole.size and wrecked_from >= header.size) {
         expect run_command("build m Veni") == built and contents("m") == contents("fresh")
       } else {
-        expect run_command("build m Veni") == refused(wont_replace) and contents("m") == bytes
+        expect run_command("build m Veni") == refused(wont_replace("build"))
+          and contents("m") == bytes
       }
     }
   })
@@ -201,7 +204,8 @@ test "a build keeps a file that's only nearly a mosaic" with scenarios {
       whole + [0],
     ] {
       write_file("m", bytes)
-      expect run_command("build m Veni") == refused(wont_replace) and contents("m") == bytes
+      expect run_command("build m Veni") == refused(wont_replace("build"))
+        and contents("m") == bytes
     }
   })
 }
@@ -299,7 +303,8 @@ test "vandalism changes just the tiles that it shows, and a seed repeats it" wit
     expect dotted_tiles(result.stdout) == Set.of(changed.map(at => at - header.size))
     expect result.stdout.contains("Changed {changed.size.with_commas()} of 24,649 tiles")
 
-    seed = result.stdout.trim().trim_suffix(".").cut_last(' ').1 else panic("there's no seed")
+    seed = printed_seed(result)
+    expect result.stdout.ends_with("Seed {seed}.\n")
     write_file("m", before)
     expect run_command("{act.arguments} --seed {seed}") == result and contents("m") == after
   })
@@ -316,11 +321,8 @@ test "a letter survives all three kinds of vandalism, and the loss of its own ti
 
     // These are the slopes that seed 1 draws. The level line runs along a scratch, and right
     // through the splash, so it alone is over its limit.
-    damaged = contents("m")
-    expect [111, 82, 91, 63, 0, 26, 16].filter(slope => {
-      places = List.filled_by(156, i => 643 + (78 + (i + 1) * slope) % 157 * 157 + (79 + i) % 157)
-      places.count(at => damaged[at] != clean[at]) > 71
-    }) == [0]
+    witness = Witness { clean, damaged: contents("m") }
+    expect [111, 82, 91, 63, 0, 26, 16].filter(slope => witness.damage(0, slope) > 71) == [0]
 
     expect verdict("m 1 --seed 1") == "Answer: 'C', by 6 of 7 lines."
 
@@ -358,14 +360,15 @@ type Mishap =
   | added_to(List<u8>)
   | written_over(from: HeaderSize, text: Text)
 
-type HeaderSize = Int where 0 <= it <= 643  // As a position, that reaches the first tile too.
-type FileSize = Int where 0 <= it <= 25_292
+// As a position, that reaches the first tile too.
+type HeaderSize = Int where 0 <= it <= header.size
+type FileSize = Int where 0 <= it <= header.file_size
 
 fn Mishap.befall(self, whole: [u8]) -> List<u8> {
   var bytes = copy whole
   match self {
     :header_byte(at, flipped) => bytes[at] ^= flipped
-    :tile_run(from, to, value) => for at in max(from, 643)..to { bytes[at] = value }
+    :tile_run(from, to, value) => for at in max(from, header.size)..to { bytes[at] = value }
     :cut_short(size) => bytes.truncate(size)
     :added_to(extra) => bytes.extend(extra)
     :written_over(from, text) => bytes = concat([whole[..from], text])
@@ -394,7 +397,7 @@ test "every command takes the same files for mosaics, and keeps the rest" (misha
     whole = contents("m")
     expect whole.size == 25_292
     bytes = mishap.befall(whole)
-    is_mosaic = bytes.size == whole.size and bytes[..643] == whole[..643]
+    is_mosaic = bytes.size == whole.size and bytes[..header.size] == whole[..header.size]
 
     var commands = Act.all.map(act => act.arguments) + ["show m", "ask m 1", "read m --lines 1"]
 
@@ -422,7 +425,7 @@ test "every command takes the same files for mosaics, and keeps the rest" (misha
       expect result == built and contents("m") == contents("fresh")
     } else {
       expect all_files() == before
-      expect result == refused(wont_replace)
+      expect result == refused(wont_replace("build"))
     }
   })
 }
@@ -459,7 +462,7 @@ test "no trouble with the disk is reported as a flaw in a sound mosaic" (trouble
 
       result = run_command(command)
       expect result.exit_code == if result.stderr.is_empty() { 0 } else { 2 }
-      expect result != refused(wont_replace)
+      expect result != refused(wont_replace("build"))
       for flaw in Flaw.all { expect not result.stderr.contains(flaw.message) }
     }
   })
@@ -615,13 +618,8 @@ fn draw_slopes(edit rng: random.Rng, count: Size) -> List<Int> {
   rng.sample(List.filled_by(158, slope => slope), count)
 }
 
-// The letters of "Carpe diem" are all on the middle row.
 fn Witness.damage(self, letter_index: Size, slope: Int) -> Size {
-  (right, down) = if slope == 157 { (0, 1) } else { (1, slope) }
-  x = 78 + 97 * letter_index
-  List
-    .filled_by(156, i => 643 + (78 + (i + 1) * down) % 157 * 157 + (x + (i + 1) * right) % 157)
-    .count(at => @damaged[at] != @clean[at])
+  line_places(letter_index, 12, slope).count(at => @damaged[at] != @clean[at])
 }
 
 test "a query reports each line's direction, damage and vote" with scenarios {
@@ -925,18 +923,25 @@ fn with_one_wrong_tile(scene: fn()) {
   })
 }
 
+type Shortage = full_disk | size_limit
+
+// Expects a command that has no room for its mosaic to fail with no report, and to change no file.
+fn expect_no_room(command: Str, shortage: Shortage) {
+  before = all_files()
+  scenarios.main_host().edit_disk((edit disk) => match shortage {
+    :full_disk => disk.free_bytes = 4096
+    :size_limit => disk.max_file_size = 4096
+  })
+
+  result = run_command(command)
+  expect result.exit_code == 2 and result.stdout.is_empty() and all_files() == before
+  expect result != refused(wont_replace("--output"))
+}
+
 test "a restoration that can't be saved has no report, and changes nothing" with scenarios {
   set_time_limit(120s)
-  is_full = each(true, false)
-  with_one_wrong_tile(() => {
-    before = all_files()
-    scenarios.main_host().edit_disk((edit disk) => {
-      if is_full { disk.free_bytes = 4096 } else { disk.max_file_size = 4096 }
-    })
-
-    result = run_command(quick_restore)
-    expect result.exit_code == 2 and result.stdout.is_empty() and all_files() == before
-  })
+  shortage = each(Shortage.all)
+  with_one_wrong_tile(() => expect_no_room(quick_restore, shortage))
 }
 
 test "a restoration takes its turn, so a vandal's work isn't lost" with scenarios {
@@ -977,7 +982,8 @@ test "a vandal saves under another name what it would have left in place" (
       :nothing => {}
       :empty_file => write_file("out", "")
       :other_mosaic => expect run_command("build out Été --degree 3").exit_code == 0
-      :ruined_mosaic => write_file("out", Mishap.tile_run(0, 25_292, 255).befall(contents("m")))
+      :ruined_mosaic =>
+        write_file("out", Mishap.tile_run(0, header.file_size, 255).befall(contents("m")))
     }
 
     _ = expect_saved_as("{act.arguments} --seed {seed}", "out")
@@ -1003,21 +1009,18 @@ test "a write-protected mosaic can be a source, but not an output" with scenario
   })
 }
 
-const output_wont_replace =
-  "--output won't replace the file, which isn't a mosaic of the exact size with an undamaged "
-    + "header: you can remove it or choose another name"
-
 test "an output replaces only an empty file or a mosaic" (mishap: Mishap) with scenarios {
   set_time_limit(120s)
   with_mosaic(() => {
     whole = contents("m")
     bytes = mishap.befall(whole)
     write_file("out", bytes)
-    if bytes.is_empty() or (bytes.size == 25_292 and bytes[..643] == whole[..643]) {
+    if bytes.is_empty()
+        or (bytes.size == header.file_size and bytes[..header.size] == whole[..header.size]) {
       _ = expect_saved_as("scratch m --seed 1", "out")
     } else {
       before = all_files()
-      expect run_command("scratch m --output out") == refused(output_wont_replace)
+      expect run_command("scratch m --output out") == refused(wont_replace("--output"))
       expect all_files() == before
     }
   })
@@ -1029,7 +1032,7 @@ test "a command with an output that's refused makes and changes no file" with sc
     write_file("old", contents("m"))
     before = all_files()
     for (command, message) in [
-      ("scratch m --output notes", output_wont_replace[..]),
+      ("scratch m --output notes", wont_replace("--output")),
       ("scratch m --output folder", "\"folder\": it's a folder"),
       ("scratch m --output missing/copy", "\"missing/copy\": no such file or folder"),
       ("scratch x --output old", "\"x\": no such file or folder"),
@@ -1097,7 +1100,7 @@ test "a dry run saves no output, and a real run doesn't replace notes" with scen
     before = all_files()
     dry = run_command("{quick_restore} --dry-run --output out")
     expect dry.exit_code == 0 and dry == run_command("{quick_restore} --dry-run")
-    expect run_command("{quick_restore} --output notes") == refused(output_wont_replace)
+    expect run_command("{quick_restore} --output notes") == refused(wont_replace("--output"))
     expect all_files() == before
   })
 }
@@ -1133,17 +1136,8 @@ test "whatever fails, an output is saved wholly or not at all" with scenarios {
 }
 
 test "an output that can't be saved has no report, and leaves no file" with scenarios {
-  is_full = each(true, false)
-  with_mosaic(() => {
-    before = all_files()
-    scenarios.main_host().edit_disk((edit disk) => {
-      if is_full { disk.free_bytes = 4096 } else { disk.max_file_size = 4096 }
-    })
-
-    result = run_command("scratch m --output out")
-    expect result.exit_code == 2 and result.stdout.is_empty() and all_files() == before
-    expect result != refused(output_wont_replace)
-  })
+  shortage = each(Shortage.all)
+  with_mosaic(() => expect_no_room("scratch m --output out", shortage))
 }
 
 test "a command with an output loses no work of another that runs at once" with scenarios {
@@ -1253,7 +1247,7 @@ fn expect_honest_failures(command: Str, fail_call: nonblocking fn(edit FakeDisk,
 
     scenarios.main_host().edit_disk((edit disk) => fail_call(edit disk, number))
     result = run_command(command)
-    is_last = scenarios.main_host().edit_disk((edit disk) => mend(edit disk))
+    is_last = scenarios.main_host().edit_disk((edit disk) => clear_faults(edit disk))
     after = names.map(name => read_file_bytes(name))
     if result.exit_code == 0 {
       expect after == saved
@@ -1271,7 +1265,7 @@ fn expect_honest_failures(command: Str, fail_call: nonblocking fn(edit FakeDisk,
 }
 
 // Clears a disk's faults, and returns true if the one that was set never came about.
-fn mend(edit disk: FakeDisk) -> Bool {
+fn clear_faults(edit disk: FakeDisk) -> Bool {
   is_unmet = not disk.failing_calls.is_empty()
     or (disk.syncs_before_failure is not none and not disk.has_met_fault)
   (disk.failing_calls, disk.syncs_before_failure, disk.has_met_fault) = ([], none, false)
@@ -1331,13 +1325,15 @@ test "a wall that's mostly chalk gets a warning, and the same reports as ever" w
   })
 }
 
-// Returns where the file has the 156 tiles of a line through one of the first letters.
+// Returns where the file has the 156 tiles of a line through a letter, which can be any of those in
+// the first two rows of the letters' triangle.
 fn line_places(letter_index: Size, degree: Degree, slope: Int) -> List<Int> {
   (right, down) = if slope == 157 { (0, 1) } else { (1, slope) }
-  start = reed_muller.letter_point(degree, letter_index)
+  x = 78 + 97 * (letter_index % (degree + 1))
+  y = 78 + 97 * (letter_index / (degree + 1))
   List.filled_by(
     156,
-    i => 643 + (start.y + (i + 1) * down) % 157 * 157 + (start.x + (i + 1) * right) % 157,
+    i => header.size + (y + (i + 1) * down) % 157 * 157 + (x + (i + 1) * right) % 157,
   )
 }
 
@@ -1409,7 +1405,7 @@ test "a genuine wall of one colour is warned of, unless its degree is 0" with sc
 test "restoring doesn't warn of one colour that isn't whole" with scenarios {
   set_time_limit(120s)
   with_mosaic(() => {
-    write_file("m", Mishap.tile_run(0, 25_292, 200).befall(contents("m")))
+    write_file("m", Mishap.tile_run(0, header.file_size, 200).befall(contents("m")))
     result = run_command(quick_restore)
     expect result.exit_code == 1 and result.stderr.is_empty()
   })
@@ -1511,8 +1507,8 @@ test "when two things are wrong, the refusals come in a fixed order" with scenar
       ("scratch long --output notes", "the file is too large to be a mosaic"),
       ("scratch notes --output long", "the file isn't a mosaic"),
       ("scratch x --output long", "\"x\": no such file or folder"),
-      ("splash m --letter 11 --output notes", output_wont_replace),
-      ("splash m --letter 11 --output long", output_wont_replace),
+      ("splash m --letter 11 --output notes", wont_replace("--output")),
+      ("splash m --letter 11 --output long", wont_replace("--output")),
     ] {
       expect run_command(command) == refused(message)
     }
