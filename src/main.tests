@@ -1,10 +1,16 @@
 // These tests run the real main on a simulated machine.
-import file_details
-import sim
 import system { FakeDisk }
 import server/scenarios {
   CommandResult, check_all_or_nothing, check_concurrent, read_file, read_file_bytes, run_command,
   write_file,
+}
+import ./scenes/helpers/damage { Act, Mishap }
+import ./scenes/helpers/disk {
+  all_files, at_each_operation, contents, link, mode_of, set_mode, write_protect,
+}
+import ./scenes/helpers/model { Witness, draw_slopes, line_places, warning_for }
+import ./scenes/helpers/printed {
+  dotted_tiles, printed_seed, refused, restored, verdict, warning, wont_replace,
 }
 
 // Runs a test's commands on a machine where the mosaic `m` says "Carpe diem".
@@ -13,28 +19,6 @@ pub fn with_mosaic(scene: fn()) {
     expect run_command("build m 'Carpe diem'").exit_code == 0
     scene()
   })
-}
-
-pub fn refused(message: Str) -> CommandResult {
-  CommandResult { exit_code: 2, stderr: "mosaic: {message}\n" }
-}
-
-// The subject is "build" or "--output".
-fn wont_replace(subject: Str) -> Text {
-  "{subject} won't replace the file, which isn't a mosaic of the exact size with an undamaged "
-    + "header: you can remove it or choose another name"
-}
-
-fn contents(path: Str) -> List<u8> { read_file_bytes(path) else panic("{path} is missing") }
-
-// Returns the line of a query's report that has the outcome.
-fn verdict(arguments: Str) -> Text {
-  result = run_command("ask {arguments}")
-  expect result.stdout.ends_with("Heavy or cunning damage can fool it.\n")
-  lines = result.stdout.lines()
-  line = lines[lines.size - 3]
-  expect result.exit_code == if line.starts_with("Answer") { 0 } else { 1 }
-  line
 }
 
 test "an untouched mosaic gives back each letter" with scenarios {
@@ -148,16 +132,6 @@ test "a build fills an empty file, and replaces a mosaic that's all repainted" w
   })
 }
 
-fn write_protect(name: Str) { set_mode(name, 0o444) }
-
-fn set_mode(name: Str, mode: Int) {
-  scenarios.main_host().edit_disk((edit disk) => {
-    with Fs, Disk, FileInfo, FileControl = edit disk {
-      file_details.chmod("./{name}", mode) catch e { panic("{e}") }
-    }
-  })
-}
-
 test "a build names a folder or a write-protected file as such, whatever it holds" with scenarios {
   with_mosaic(() => {
     write_file("folder/notes", "precious")
@@ -234,21 +208,6 @@ test "whatever fails during a build, the mosaic is the old one or the new one" w
   with_mosaic(() => check_all_or_nothing("build m Veni"))
 }
 
-// Reads a picture back, and returns the index of each tile that has a dot.
-fn dotted_tiles(output: Str) -> Set<Int> {
-  var found = Set<Int>()
-  top = output.lines().find_where(line => line.starts_with("─")) else panic("there's no picture")
-  for row, line in output.lines()[top + 1..top + 41] {
-    for column, cell in line.char_list() {
-      for bit, (x, y) in [(0, 0), (0, 1), (0, 2), (1, 0), (1, 1), (1, 2), (0, 3), (1, 3)] {
-        if (Int(cell) >> bit) & 1 == 1 { found.add((4 * row + y) * 157 + 2 * column + x) }
-      }
-    }
-  }
-
-  found
-}
-
 test "a report shows just the tiles that it depends on" with scenarios {
   with_mosaic(() => {
     map = run_command("ask m 3 --seed 1 --lines 15")
@@ -283,13 +242,6 @@ test "a report points out the tile that a line corrected" with scenarios {
       .contains("{finding}  (79, 32) 9 -> 50\n  (80, 143) 125\n")
     expect run_command("{query} --detail brief").stdout.contains("{finding}\nAnswer: 'C'")
   })
-}
-
-table Act | arguments: Str {
-  scratch | "scratch m"
-  splash  | "splash m --letter 1"
-  repaint | "repaint m --percent 30"
-  forge   | "forge m Veni"
 }
 
 test "vandalism changes just the tiles that it shows, and a seed repeats it" with scenarios {
@@ -350,43 +302,6 @@ test "vandals and the restorer leave alone whatever isn't a sound mosaic file" w
     expect run_command(command.replace(" m", " x")) == refused("\"x\": no such file or folder")
     expect read_file_bytes("x") is none
   })
-}
-
-// Something that can happen to a mosaic's file.
-type Mishap =
-  | header_byte(at: HeaderSize, flipped: u8)
-  | tile_run(from: FileSize, to: FileSize, value: u8)
-  | cut_short(size: FileSize)
-  | added_to(List<u8>)
-  | written_over(from: HeaderSize, text: Text)
-
-// As a position, that reaches the first tile too.
-type HeaderSize = Int where 0 <= it <= header.size
-type FileSize = Int where 0 <= it <= header.file_size
-
-fn Mishap.befall(self, whole: [u8]) -> List<u8> {
-  var bytes = copy whole
-  match self {
-    :header_byte(at, flipped) => bytes[at] ^= flipped
-    :tile_run(from, to, value) => for at in max(from, header.size)..to { bytes[at] = value }
-    :cut_short(size) => bytes.truncate(size)
-    :added_to(extra) => bytes.extend(extra)
-    :written_over(from, text) => bytes = concat([whole[..from], text])
-  }
-
-  bytes
-}
-
-// Returns every file on the machine, hidden or not.
-fn all_files() -> Map<Text, List<u8>> {
-  var files = Map<Text, List<u8>>()
-  scenarios.main_host().edit_disk((edit disk) => files = disk.files)
-  files
-}
-
-fn printed_seed(result: CommandResult) -> Int {
-  rest = result.stdout.cut_text("Seed ").1 else panic("there's no seed")
-  rest.cut('.').0.to_int() else panic("the seed isn't a number")
 }
 
 test "every command takes the same files for mosaics, and keeps the rest" (mishap: Mishap)
@@ -604,22 +519,10 @@ test "a picture shows the damage, and has colours only on a terminal" with scena
   })
 }
 
-// A plain model of the restorer at degree 12. It has the clean file too, so it just counts damage.
-// It takes a line that's over its limit to have no vote, which is so after random damage.
-data Witness { clean: List<u8>, damaged: List<u8> }
-
 fn repaint_to_the_limit() -> Witness {
   clean = contents("m")
   expect run_command("repaint m --percent 45 --seed 3").exit_code == 0
   Witness { clean, damaged: contents("m") }
-}
-
-fn draw_slopes(edit rng: random.Rng, count: Size) -> List<Int> {
-  rng.sample(List.filled_by(158, slope => slope), count)
-}
-
-fn Witness.damage(self, letter_index: Size, slope: Int) -> Size {
-  line_places(letter_index, 12, slope).count(at => @damaged[at] != @clean[at])
 }
 
 test "a query reports each line's direction, damage and vote" with scenarios {
@@ -776,10 +679,6 @@ test "a picture has every tile only if the window is wide enough" with scenarios
   })
 }
 
-fn restored(exit_code: u8, lines: [Text]) -> CommandResult {
-  CommandResult { exit_code, stdout: "{lines.join("\n")}\n\n{report.caution}\n" }
-}
-
 test "restoring puts back just the tiles that a vandal changed" with scenarios {
   set_time_limit(120s)
   with_mosaic(() => {
@@ -912,9 +811,9 @@ test "the seed that a dry run prints really does what it reported" with scenario
 }
 
 // Of the restorations that have something to save, this is the quickest.
-const quick_restore = "restore m --lines 1 --seed 1"
+pub const quick_restore = "restore m --lines 1 --seed 1"
 
-fn with_one_wrong_tile(scene: fn()) {
+pub fn with_one_wrong_tile(scene: fn()) {
   with_mosaic(() => {
     var bytes = contents("m")
     bytes[header.size] = 200
@@ -1149,36 +1048,6 @@ test "a command with an output loses no work of another that runs at once" with 
   })
 }
 
-// Runs a command once for each of its file operations, with `meanwhile` just before that operation.
-// `prepare` comes before each run, and `judge` gets the command's result and `meanwhile`'s.
-fn at_each_operation<T: Plain>(
-  command: Str,
-  prepare: fn(),
-  meanwhile: concurrent fn() -> T,
-  judge: fn(CommandResult, T),
-) {
-  var operation = 1
-  loop {
-    prepare()
-    (result, happened) =
-      sim.pause_at_file_operation(operation, 1m, () => run_command(command), _ => meanwhile())
-    judge(result, happened else break)
-    operation += 1
-  }
-
-  expect operation > 1
-}
-
-// Makes a symbolic link, or moves one.
-fn link(name: Path, target: Path) {
-  scenarios.main_host().edit_disk((edit disk) => {
-    with Fs, Disk, FileInfo, FileControl = edit disk {
-      file_details.make_symlink(target, "new link") catch e { panic("{e}") }
-      expect Fs.rename(:path("new link"), :path(name)) is :done
-    }
-  })
-}
-
 // Points `cur` at the wall in this folder, and `room` at the folder.
 fn turn_links_to(folder: Path) {
   link("cur", "{folder}/wall")
@@ -1296,9 +1165,6 @@ test "whichever sync fails, restoring changes no mosaic or says that it may have
   })
 }
 
-const warning =
-  "Warning: one colour won the vote, so this may be chalk or paint, and not the inscription.\n"
-
 test "a wall that's mostly chalk gets a warning, and the same reports as ever" with scenarios {
   set_time_limit(120s)
   with_mosaic(() => {
@@ -1323,37 +1189,6 @@ test "a wall that's mostly chalk gets a warning, and the same reports as ever" w
     expect run_command("restore c --detail brief --seed 1")
       == CommandResult { ..usual, stderr: warning }
   })
-}
-
-// Returns where the file has the 156 tiles of a line through a letter, which can be any of those in
-// the first two rows of the letters' triangle.
-fn line_places(letter_index: Size, degree: Degree, slope: Int) -> List<Int> {
-  (right, down) = if slope == 157 { (0, 1) } else { (1, slope) }
-  x = 78 + 97 * (letter_index % (degree + 1))
-  y = 78 + 97 * (letter_index / (degree + 1))
-  List.filled_by(
-    156,
-    i => header.size + (y + (i + 1) * down) % 157 * 157 + (x + (i + 1) * right) % 157,
-  )
-}
-
-// A plain model of what queries for so many letters print on standard error. A line is corrected to
-// one value exactly when it has few enough tiles of any other.
-fn warning_for(bytes: [u8], letter_count: Size, lines: Size, seed: Int) -> Str {
-  degree = Degree(bytes[8])
-  var rng = random.new(seed)
-  for index in 0..letter_count {
-    var won = [0; 157]
-    for slope in draw_slopes(edit rng, lines) {
-      var counts = [0; 256]
-      for at in line_places(index, degree, slope) { counts[bytes[at]] += 1 }
-      for value in 0..157 { won[value] += Int(156 - counts[value] <= (155 - degree) / 2) }
-    }
-
-    if degree > 0 and won.any(count => 2 * count > lines) { return warning }
-  }
-
-  ""
 }
 
 test "a query warns exactly when most of its lines are corrected to one colour" with scenarios {
@@ -1408,15 +1243,6 @@ test "restoring doesn't warn of one colour that isn't whole" with scenarios {
     write_file("m", Mishap.tile_run(0, header.file_size, 200).befall(contents("m")))
     result = run_command(quick_restore)
     expect result.exit_code == 1 and result.stderr.is_empty()
-  })
-}
-
-fn mode_of(name: Str) -> Int {
-  scenarios.main_host().edit_disk((edit disk) => {
-    with Fs, Disk, FileInfo, FileControl = edit disk {
-      found = file_details.metadata("./{name}", true) catch e { panic("{e}") }
-      found?.mode else panic("{name} is missing")
-    }
   })
 }
 

@@ -1,7 +1,8 @@
 // One lesson from start to finish, with the whole of what each command prints.
 import server/scenarios { CommandResult, run_command }
-import ../main { refused, with_mosaic }
+import ../main { with_mosaic }
 import ../report
+import ./helpers/printed { refused }
 
 const splash_report: [u8] = embed "expected/splash.txt"
 const show_report: [u8] = embed "expected/show.txt"
