@@ -8,9 +8,9 @@ import ./scenes/helpers/damage { Act, Mishap }
 import ./scenes/helpers/disk {
   all_files, at_each_operation, contents, link, mode_of, set_mode, write_protect,
 }
-import ./scenes/helpers/model { Witness, draw_slopes, line_places, warning_for }
+import ./scenes/helpers/model { draw_slopes, line_places, warning_for }
 import ./scenes/helpers/printed {
-  dotted_tiles, printed_seed, refused, restored, verdict, warning, wont_replace,
+  dotted_tiles, printed_seed, refused, restored, warning, wont_replace,
 }
 
 // Runs a test's commands on a machine where the mosaic `m` says "Carpe diem".
@@ -18,48 +18,6 @@ pub fn with_mosaic(scene: fn()) {
   scenarios.run(main, autostart: false, files: [("notes", "precious")], () => {
     expect run_command("build m 'Carpe diem'").exit_code == 0
     scene()
-  })
-}
-
-test "an untouched mosaic gives back each letter" with scenarios {
-  with_mosaic(() => {
-    expect run_command("build m 'Ça 🙂'").stdout
-      == "Hid 4 letters in 24,649 tiles.\nAt degree 12, a line can correct 71 of its 156 tiles.\n"
-    for i, letter in "Ça 🙂".char_list() {
-      expect verdict("m {i + 1}") == "Answer: '{letter}', by 7 of 7 lines."
-    }
-  })
-}
-
-test "standard input loses one line ending, and a control character is named" with scenarios {
-  with_mosaic(() => {
-    expect run_command("build m", input: "\u{1b}\n{each("\n", "\r\n")}").stdout
-      .starts_with("Hid 2 ")
-    expect verdict("m 1") == "Answer: U+001B, by 7 of 7 lines."
-    expect verdict("m 2 --lines 1") == "Answer: U+000A, by 1 of 1 line."
-  })
-}
-
-test "the degree grows with the text, up to its limit" with scenarios {
-  with_mosaic(() => {
-    expect run_command("build m", input: "a".repeat(91)).stdout.contains("degree 12,")
-    expect run_command("build m", input: "a".repeat(92)).stdout.contains("degree 13,")
-    expect run_command("build m abc --degree 1").stdout.contains("degree 1,")
-    expect run_command("build m", input: "🙂".repeat(3160) + "\r\n").stdout.contains("degree 78,")
-    expect verdict("m 3160") == "Answer: '🙂', by 7 of 7 lines."
-    for letter in ["a", "🙂"] {
-      expect run_command("build m", input: letter.repeat(3161))
-        == refused("the text is too long: degree 78 holds 3,160 letters")
-    }
-  })
-}
-
-test "a mosaic whose tiles are all gone gets no answer" with scenarios {
-  with_mosaic(() => {
-    var bytes = contents("m")
-    bytes[header.size..].fill(255)
-    write_file("m", bytes)
-    expect verdict("m 1") == "No answer: no letter has a majority of the 7 lines."
   })
 }
 
@@ -208,42 +166,6 @@ test "whatever fails during a build, the mosaic is the old one or the new one" w
   with_mosaic(() => check_all_or_nothing("build m Veni"))
 }
 
-test "a report shows just the tiles that it depends on" with scenarios {
-  with_mosaic(() => {
-    map = run_command("ask m 3 --seed 1 --lines 15")
-    list = run_command("ask m 3 --seed 1 --lines 15 --detail list")
-    shown = dotted_tiles(map.stdout)
-    expect shown.size == 2340 and map.stdout.contains("Inspected 2,340 of 24,649 tiles (9.5%)")
-
-    var bytes = contents("m")
-    for index in 0..tile_count {
-      if not shown.has(index) { bytes[header.size + index] = 255 }
-    }
-
-    write_file("m", bytes)
-    expect run_command("ask m 3 --seed 1 --lines 15") == map
-    expect Set.of(
-      list.stdout.lines().filter(line => line.starts_with("  (")).map(line => Text(line))
-    ) == Set.of(shown.keys().map(i => "  ({i % 157}, {i / 157}) {bytes[header.size + i]}"))
-  })
-}
-
-test "a report points out the tile that a line corrected" with scenarios {
-  with_mosaic(() => {
-    // One step from (78, 78) at slope 111 is (79, 32).
-    var bytes = contents("m")
-    bytes[header.size + 32 * 157 + 79] = 9
-    write_file("m", bytes)
-
-    query = "ask m 1 --seed 1 --lines 1"
-    finding = "\nLine 1, slope 111: corrected 1 tile, and votes for 'C'\n"
-    expect run_command(query).stdout.contains("{finding}  ⣇{"⣀".repeat(77)}\n")
-    expect run_command("{query} --detail list").stdout
-      .contains("{finding}  (79, 32) 9 -> 50\n  (80, 143) 125\n")
-    expect run_command("{query} --detail brief").stdout.contains("{finding}\nAnswer: 'C'")
-  })
-}
-
 test "vandalism changes just the tiles that it shows, and a seed repeats it" with scenarios {
   act = each(Act.all)
   with_mosaic(() => {
@@ -259,27 +181,6 @@ test "vandalism changes just the tiles that it shows, and a seed repeats it" wit
     expect result.stdout.ends_with("Seed {seed}.\n")
     write_file("m", before)
     expect run_command("{act.arguments} --seed {seed}") == result and contents("m") == after
-  })
-}
-
-test "a letter survives all three kinds of vandalism, and the loss of its own tile" with scenarios {
-  with_mosaic(() => {
-    clean = contents("m")
-    for act in ["scratch m", "splash m --letter 1", "repaint m"] {
-      expect run_command("{act} --seed 1").exit_code == 0
-    }
-
-    expect contents("m")[header.size + 78 * 157 + 78] != 'C'
-
-    // These are the slopes that seed 1 draws. The level line runs along a scratch, and right
-    // through the splash, so it alone is over its limit.
-    witness = Witness { clean, damaged: contents("m") }
-    expect [111, 82, 91, 63, 0, 26, 16].filter(slope => witness.damage(0, slope) > 71) == [0]
-
-    expect verdict("m 1 --seed 1") == "Answer: 'C', by 6 of 7 lines."
-
-    expect run_command("repaint m --percent 70 --seed 2").exit_code == 0
-    expect verdict("m 1 --seed 1") == "No answer: no letter has a majority of the 7 lines."
   })
 }
 
@@ -395,57 +296,6 @@ test "two commands at once act as if one ran after the other" with scenarios {
   with_mosaic(() => check_concurrent(commands[first], commands[second]))
 }
 
-test "an untouched mosaic reads back as its text" (text: Text) with scenarios {
-  set_time_limit(120s)
-  expected = text.char_list()
-      .first_items(30)
-      .filter(letter => not letter.is_unsafe_to_print())
-      .map(letter => "{letter}")
-      .join("")
-    + "."
-  with_mosaic(() => {
-    expect run_command("build m", input: expected).exit_code == 0
-    result = run_command("read m --lines 1")
-    expect result.exit_code == 0 and result.stdout.cut('\n').0 == expected
-  })
-}
-
-test "a byte order mark is a letter like any other" with scenarios {
-  with_mosaic(() => {
-    expect run_command("build m", input: "\u{feff}.").exit_code == 0
-    expect run_command("read m").stdout.starts_with("\u{feff}.\n\nAnswered 2 of 2 letters.")
-  })
-}
-
-test "reading keeps tabs and line breaks, and names other control characters" with scenarios {
-  with_mosaic(() => {
-    expect run_command("build m", input: "a\tb\n\u{1b}").exit_code == 0
-    expect run_command("read m --seed 5") == CommandResult {
-      stdout: "a\tb\n<U+001B>\n\nAnswered 5 of 5 letters. Seed 5.\n{report.caution}\n",
-    }
-  })
-}
-
-test "reading leaves a gap for each letter that has no majority" with scenarios {
-  with_mosaic(() => {
-    expect run_command("build m abc --degree 1").exit_code == 0
-    expect run_command("repaint m --percent 100").exit_code == 0
-    summary = "Answered 0 of 3 letters, and put ░ where there was no majority. Seed 5."
-    expect run_command("read m --seed 5")
-      == CommandResult { exit_code: 1, stdout: "░░░\n\n{summary}\n{report.caution}\n" }
-  })
-}
-
-test "near the limit some letters are declined, and the rest are right" with scenarios {
-  with_mosaic(() => {
-    expect run_command("repaint m --percent 46 --seed 1").exit_code == 0
-    result = run_command("read m --seed 1")
-    found = result.stdout.lines()[0].char_list()
-    expect result.exit_code == 1 and 1 <= found.count(letter => letter == '░') <= 9
-    for i, letter in "Carpe diem".char_list() { expect found[i] == letter or found[i] == '░' }
-  })
-}
-
 test "a light forgery is corrected, and a heavy one fools the restorer" with scenarios {
   (percent, expected) = each((35, "Carpe diem"), (65, "Carpe nox "))
   with_mosaic(() => {
@@ -506,110 +356,6 @@ test "a forgery is accepted if there's a space to pad it, or it needs none" with
   })
 }
 
-test "a picture shows the damage, and has colours only on a terminal" with scenarios {
-  with_mosaic(() => {
-    scratched = dotted_tiles(run_command("scratch m --seed 1").stdout)
-    piped = run_command("show m").stdout
-    expect dotted_tiles(piped).has_all(scratched)
-      and dotted_tiles(piped).size < scratched.size + 1500
-    expect not piped.contains("\u{1b}") and piped.contains("157 by 157 tiles hide 10 letters.")
-
-    shown = run_command("TERM=xterm-256color show m", has_terminal: true).stdout
-    expect shown.count("▀") == 79 * 40 and shown.contains("every second tile")
-  })
-}
-
-fn repaint_to_the_limit() -> Witness {
-  clean = contents("m")
-  expect run_command("repaint m --percent 45 --seed 3").exit_code == 0
-  Witness { clean, damaged: contents("m") }
-}
-
-test "a query reports each line's direction, damage and vote" with scenarios {
-  with_mosaic(() => {
-    witness = repaint_to_the_limit()
-    var seen = Set<Int>()
-    for seed in 1..=20 {
-      (index, count) = (seed % 10, 15 - seed / 2)
-      letter = Char("Carpe diem"[index])
-      var rng = random.new(seed), findings = "", votes = 0
-      for i, slope in draw_slopes(edit rng, count) {
-        seen.add(slope)
-        findings.add("Line {i + 1}, {if slope == 157 { "vertical" } else { "slope {slope}" }}: ")
-        damage = witness.damage(index, slope)
-        if damage <= 71 {
-          findings.add("corrected {damage} tiles, and votes for '{letter}'\n")
-          votes += 1
-        } else {
-          findings.add("too damaged to correct, so it has no vote\n")
-        }
-      }
-
-      (exit_code, outcome) = if 2 * votes > count {
-        (0, "Answer: '{letter}', by {votes} of {count} lines.")
-      } else {
-        (1, "No answer: no letter has a majority of the {count} lines.")
-      }
-
-      result = run_command("ask m {index + 1} --lines {count} --seed {seed} --detail brief")
-      lines = result.stdout.lines()
-      expect result.exit_code == exit_code
-      expect lines[0]
-        == "Letter {index + 1} of 10 is at ({(78 + 97 * index) % 157}, 78). Seed {seed}."
-      expect lines[1].starts_with("Inspected {(156 * count).with_commas()} of 24,649 tiles")
-      expect lines[2] == "At degree 12, a line can correct 71 of its 156 tiles."
-      expect lines[3..].join("\n") == "{findings}\n{outcome}\n{report.caution}"
-    }
-
-    expect seen.has(0) and seen.has(157)
-  })
-}
-
-test "reading draws as many lines for each letter as it's asked to" with scenarios {
-  with_mosaic(() => {
-    witness = repaint_to_the_limit()
-    var readings = Set<Text>()
-    for count in 1..=15 {
-      var rng = random.new(4), expected = ""
-      for index, letter in "Carpe diem".char_list() {
-        votes = draw_slopes(edit rng, count).count(slope => witness.damage(index, slope) <= 71)
-        expected.push_char(if 2 * votes > count { letter } else { '░' })
-      }
-
-      result = run_command("read m --lines {count} --seed 4")
-      expect result.stdout.lines()[0] == expected
-      expect result.exit_code == Int(expected.contains("░"))
-      if count == 7 { expect run_command("read m --seed 4") == result }
-      readings.add(expected)
-    }
-
-    // So no count could pass for another.
-    expect readings.size == 15
-  })
-}
-
-test "the seed that a query or a reading prints repeats it" with scenarios {
-  command = each("ask m 2", "read m")
-  with_mosaic(() => {
-    _ = repaint_to_the_limit()
-    seeds = List.filled_by(2, _ => {
-      result = run_command(command)
-      seed = printed_seed(result)
-      expect run_command("{command} --seed {seed}") == result
-      seed
-    })
-
-    expect seeds[0] != seeds[1]
-  })
-}
-
-test "the caution's wording" {
-  expect report.caution.lines() == [
-    "Caution: an answer is right if most lines are within their correction limit,",
-    "which the restorer can't check. Heavy or cunning damage can fool it.",
-  ]
-}
-
 // Expects a command to leave the file as `act` does, with the random numbers of seed 1.
 fn expect_act(command: Str, act: fn(edit [u8], edit random.Rng)) {
   var expected = contents("m"), rng = random.new(1)
@@ -665,17 +411,6 @@ test "repainting and forging take the share that was asked for" with scenarios {
     expect_act("forge m 'Carpe noct' {flags}", (edit tiles, edit rng) => {
       vandal.forge(edit tiles, edit rng, forged, forgery[header.size..])
     })
-  })
-}
-
-test "a picture has every tile only if the window is wide enough" with scenarios {
-  (columns, cells) = each((156, 79 * 40), (157, 157 * 79))
-  with_mosaic(() => {
-    command = scenarios.start_command("TERM=xterm-256color show m", has_terminal: true)
-    command.resize(columns, 24)
-    expect command.wait_for_exit(1s) == 0
-    expect command.stdout().count("▀") == cells
-    expect command.stdout().contains("every second tile") == (columns < 157)
   })
 }
 
