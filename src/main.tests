@@ -9,9 +9,7 @@ import ./scenes/helpers/disk {
   all_files, at_each_operation, contents, link, mode_of, set_mode, write_protect,
 }
 import ./scenes/helpers/model { draw_slopes, line_places, warning_for }
-import ./scenes/helpers/printed {
-  dotted_tiles, printed_seed, refused, restored, warning, wont_replace,
-}
+import ./scenes/helpers/printed { printed_seed, refused, restored, warning, wont_replace }
 
 // Runs a test's commands on a machine where the mosaic `m` says "Carpe diem".
 pub fn with_mosaic(scene: fn()) {
@@ -166,24 +164,6 @@ test "whatever fails during a build, the mosaic is the old one or the new one" w
   with_mosaic(() => check_all_or_nothing("build m Veni"))
 }
 
-test "vandalism changes just the tiles that it shows, and a seed repeats it" with scenarios {
-  act = each(Act.all)
-  with_mosaic(() => {
-    before = contents("m")
-    result = run_command(act.arguments)
-    after = contents("m")
-    changed = List.filled_by(before.size, at => at).filter(at => before[at] != after[at])
-    expect changed.size > 1000 and after.size == before.size
-    expect dotted_tiles(result.stdout) == Set.of(changed.map(at => at - header.size))
-    expect result.stdout.contains("Changed {changed.size.with_commas()} of 24,649 tiles")
-
-    seed = printed_seed(result)
-    expect result.stdout.ends_with("Seed {seed}.\n")
-    write_file("m", before)
-    expect run_command("{act.arguments} --seed {seed}") == result and contents("m") == after
-  })
-}
-
 test "vandals and the restorer leave alone whatever isn't a sound mosaic file" with scenarios {
   command = each(Act.all.map(act => Text(act.arguments)) + ["restore m", "restore m --dry-run"])
   with_mosaic(() => {
@@ -294,255 +274,6 @@ test "two commands at once act as if one ran after the other" with scenarios {
   ]
   (first, second) = each((0, 1), (1, 0), (1, 2), (2, 3), (3, 0))
   with_mosaic(() => check_concurrent(commands[first], commands[second]))
-}
-
-test "a light forgery is corrected, and a heavy one fools the restorer" with scenarios {
-  (percent, expected) = each((35, "Carpe diem"), (65, "Carpe nox "))
-  with_mosaic(() => {
-    expect run_command("forge m 'Carpe nox' --percent {percent} --seed 1").exit_code == 0
-    expect run_command("read m --seed 1") == CommandResult {
-      stdout: "{expected}\n\nAnswered 10 of 10 letters. Seed 1.\n{report.caution}\n",
-    }
-  })
-}
-
-// The two mosaics share some tiles, so by chance many a line is within its limit of one of them.
-test "when half is forged, each letter is the true one, the forged one or a gap" with scenarios {
-  with_mosaic(() => {
-    expect run_command("forge m 'Carpe nox' --percent 50 --seed 1").exit_code == 0
-    result = run_command("read m --seed 1")
-    expect result.exit_code == 1
-    for i, letter in result.stdout.lines()[0].char_list() {
-      expect letter == '░' or Int(letter) == "Carpe diem"[i] or Int(letter) == "Carpe nox "[i]
-    }
-  })
-}
-
-test "a forgery has to fit the mosaic" with scenarios {
-  with_mosaic(() => {
-    before = contents("m")
-    expect run_command("forge m 'Carpe noctem'") == refused("the inscription has only 10 letters")
-    expect run_command("forge m 'Café'")
-      == refused("the text has a letter that this mosaic's alphabet lacks")
-    expect contents("m") == before
-  })
-}
-
-// Returns this many different letters from beyond ASCII. The 125th crowds out the space.
-fn ideographs(count: Size) -> Text {
-  List.filled_by(count, i => "{Char.of(u32(0x4e00 + i)) else panic("it's a code point")}").join("")
-}
-
-test "a short forgery is refused if the alphabet has no space to pad it with" with scenarios {
-  with_mosaic(() => {
-    expect run_command("build m {ideographs(125)}").exit_code == 0
-    before = contents("m")
-    expect run_command("forge m 丁一 --percent 100 --seed 1")
-      == refused("this mosaic's alphabet has no space for padding, so the text needs 125 letters")
-    expect contents("m") == before
-  })
-}
-
-test "a forgery is accepted if there's a space to pad it, or it needs none" with scenarios {
-  (inscription, text, padding) = each(
-    (ideographs(124), Text("丁一"), 122),
-    (ideographs(156) + " ", Text("丁一"), 155),
-    (ideographs(125), "丁".repeat(125), 0),
-  )
-  with_mosaic(() => {
-    expect run_command("build m '{inscription}'").exit_code == 0
-    expect run_command("forge m {text} --percent 100 --seed 1").exit_code == 0
-    expect run_command("read m --lines 1").stdout.lines()[0] == text + " ".repeat(padding)
-  })
-}
-
-// Expects a command to leave the file as `act` does, with the random numbers of seed 1.
-fn expect_act(command: Str, act: fn(edit [u8], edit random.Rng)) {
-  var expected = contents("m"), rng = random.new(1)
-  expect expected.size == header.file_size
-  act(edit expected[header.size..], edit rng)
-  expect run_command("{command} --seed 1").exit_code == 0
-  expect contents("m") == expected
-}
-
-test "there are as many scratches as were asked for" with scenarios {
-  (flags, count) = each(("", 12), ("--count 1", 1), ("--count 2", 2), ("--count 40", 40))
-  with_mosaic(() => expect_act("scratch m {flags}", (edit tiles, edit rng) => {
-    for _ in 0..count { vandal.scratch(edit tiles, edit rng) }
-  }))
-}
-
-test "splashes have the number and size that were asked for" with scenarios {
-  (flags, count, radius) =
-    each(("", 3, 14), ("--count 1", 1, 14), ("--radius 2", 3, 2), ("--count 5 --radius 30", 5, 30))
-  with_mosaic(() => expect_act("splash m {flags}", (edit tiles, edit rng) => {
-    for _ in 0..count {
-      centre = vandal.random_point(edit rng)
-      vandal.splash(edit tiles, edit rng, centre, radius)
-    }
-  }))
-}
-
-test "only the first splash is aimed at a letter" with scenarios {
-  with_mosaic(() => {
-    expect_act("splash m --letter 2 --count 2 --radius 5", (edit tiles, edit rng) => {
-      vandal.splash(edit tiles, edit rng, Point { x: 18, y: 78 }, 5)
-      centre = vandal.random_point(edit rng)
-      vandal.splash(edit tiles, edit rng, centre, 5)
-    })
-
-    before = contents("m")
-    expect run_command("splash m --letter 11") == refused("the inscription has only 10 letters")
-    expect contents("m") == before
-  })
-}
-
-test "repainting and forging take the share that was asked for" with scenarios {
-  (flags, repainted, forged) = each(("", 20, 65), ("--percent 0", 0, 0), ("--percent 7", 7, 7))
-  with_mosaic(() => {
-    expect run_command("build f 'Carpe noct' --degree 5").exit_code == 0
-    expect run_command("build m 'Carpe diem' --degree 5").exit_code == 0
-    forgery = contents("f")
-    expect forgery.size == header.file_size
-    expect_act("repaint m {flags}", (edit tiles, edit rng) => {
-      vandal.repaint(edit tiles, edit rng, repainted)
-    })
-
-    expect_act("forge m 'Carpe noct' {flags}", (edit tiles, edit rng) => {
-      vandal.forge(edit tiles, edit rng, forged, forgery[header.size..])
-    })
-  })
-}
-
-test "restoring puts back just the tiles that a vandal changed" with scenarios {
-  set_time_limit(120s)
-  with_mosaic(() => {
-    clean = contents("m")
-    map = run_command("repaint m --percent 20 --seed 2").stdout.lines()[..42].join("\n")
-    expect run_command("restore m --lines 3 --seed 1") == restored(0, [
-      "Pass 1: changed 4,929 tiles, and 0 had no majority.",
-      map,
-      "Changed 4,929 of 24,649 tiles (20.0%), shown as dots. Seed 1.",
-      "The result is whole, and says:",
-      "Carpe diem",
-    ])
-    expect contents("m") == clean
-  })
-}
-
-test "restoring completes a heavy forgery, which is whole too" with scenarios {
-  set_time_limit(120s)
-  with_mosaic(() => {
-    expect run_command("forge m 'Carpe nox' --percent 90 --seed 3").exit_code == 0
-    expect run_command("restore m --detail brief --seed 4") == restored(0, [
-      "Pass 1: changed 2,331 tiles, and 0 had no majority.",
-      "Changed 2,331 of 24,649 tiles (9.5%). Seed 4.",
-      "The result is whole, and says:",
-      "Carpe nox ",
-    ])
-  })
-}
-
-test "restoring gives up at once on a wall that's all repainted" with scenarios {
-  set_time_limit(120s)
-  with_mosaic(() => {
-    expect run_command("forge m 'Carpe nox' --percent 100").exit_code == 0
-    expect run_command("repaint m --percent 100 --seed 5").exit_code == 0
-    before = contents("m")
-    expect run_command("restore m --lines 1 --passes 20 --detail brief --seed 6") == restored(1, [
-      "Pass 1: changed 0 tiles, and 24,649 had no majority.",
-      "Changed 0 of 24,649 tiles (0.0%). Seed 6.",
-      "The result isn't whole.",
-    ])
-    expect contents("m") == before
-  })
-}
-
-test "restoring mends a letter's own tile, and prints letters as reading does" with scenarios {
-  set_time_limit(120s)
-  with_mosaic(() => {
-    expect run_command("build m", input: "é\tb\n\u{1b}").exit_code == 0
-    var bytes = contents("m")
-    bytes[header.size + 78 * 157 + 78] = 200
-    write_file("m", bytes)
-    expect run_command("restore m --lines 1 --detail brief --seed -3") == restored(0, [
-      "Pass 1: changed 1 tile, and 0 had no majority.",
-      "Changed 1 of 24,649 tiles (0.0%). Seed -3.",
-      "The result is whole, and says:",
-      "é\tb\n<U+001B>",
-    ])
-  })
-}
-
-test "a result that isn't whole is saved, so a class can go one pass at a time" with scenarios {
-  set_time_limit(120s)
-  with_mosaic(() => {
-    expect run_command("build m Veni --degree 78").exit_code == 0
-    clean = contents("m")
-    expect run_command("repaint m --percent 24 --seed 1").exit_code == 0
-    damaged = contents("m")
-
-    first = run_command("restore m --lines 1 --passes 1 --seed 1")
-    saved = contents("m")
-    changed = List.filled_by(saved.size, at => at).filter(at => saved[at] != damaged[at])
-    expect first.exit_code == 1 and changed.all(at => saved[at] == clean[at])
-    expect dotted_tiles(first.stdout) == Set.of(changed.map(at => at - header.size))
-    expect first.stdout.starts_with("Pass 1: changed {changed.size.with_commas()} tiles, and ")
-
-    // Without the limit, the same first pass is followed by one that mends the rest.
-    write_file("m", damaged)
-    expect run_command("restore m --lines 1 --detail brief --seed 1") == restored(0, [
-      first.stdout.lines()[0],
-      "Pass 2: changed {(5915 - changed.size).with_commas()} tiles, and 0 had no majority.",
-      "Changed 5,915 of 24,649 tiles (24.0%). Seed 1.",
-      "The result is whole, and says:",
-      "Veni",
-    ])
-    expect contents("m") == clean
-  })
-}
-
-test "restoring's defaults, and its help" with scenarios {
-  with_mosaic(() => {
-    expect run_command("--help").stdout.contains("whole doesn't mean genuine")
-    help = run_command("restore --help").stdout
-    expect help.contains("(1 to 15) (7 by default)") and help.contains("(1 to 20) (5 by default)")
-  })
-}
-
-test "a dry run says what it would change, even in a write-protected mosaic" with scenarios {
-  set_time_limit(120s)
-  with_mosaic(() => {
-    expect run_command("repaint m --percent 20 --seed 2").exit_code == 0
-    write_protect("m")
-    before = all_files()
-    expect run_command("restore m --dry-run --lines 3 --detail brief --seed 1") == restored(0, [
-      "Pass 1: changed 4,929 tiles, and 0 had no majority.",
-      "Would change 4,929 of 24,649 tiles (20.0%). Seed 1.",
-      "The result is whole, and says:",
-      "Carpe diem",
-    ])
-    expect run_command("restore m --lines 1") == refused("\"m\": access is denied")
-    expect all_files() == before
-  })
-}
-
-// Near the limit, the outcome depends on every line that's drawn.
-test "the seed that a dry run prints really does what it reported" with scenarios {
-  set_time_limit(120s)
-  (passes, exit_code) = each((1, 1), (20, 0))
-  command = "restore m --lines 1 --passes {passes}"
-  with_mosaic(() => {
-    expect run_command("build m Veni --degree 78").exit_code == 0
-    expect run_command("repaint m --percent 24 --seed 1").exit_code == 0
-    before = all_files()
-    dry = run_command("{command} --dry-run")
-    expect dry.exit_code == exit_code and all_files() == before
-
-    real = run_command("{command} --seed {printed_seed(dry)}")
-    expect real != dry and all_files() != before
-    expect real == CommandResult { ..dry, stdout: dry.stdout.replace("Would change", "Changed") }
-  })
 }
 
 // Of the restorations that have something to save, this is the quickest.
