@@ -7,13 +7,16 @@ import terminal
 import unix { Terminal }
 import ./alphabet
 import ./field { order }
+import ./forgery { is_forgery }
 import ./header { Flaw, Header }
+import ./inscription
 import ./mending { Plan, Restoration }
 import ./options { Command }
 import ./picture
 import ./plane { Point, tile_count }
 import ./recovery { Original, is_query }
-import ./reed_muller { Degree, capacity, max_degree }
+import ./reed_muller
+import ./refusal { Refusal, too_few_letters }
 import ./report
 import ./restorer
 import ./storage/loading
@@ -26,12 +29,6 @@ import ./wholeness { is_polynomial }
 const exit_declined = 1
 const exit_not_whole = 1
 const exit_error = 2
-
-// A lower degree would correct only a few more tiles.
-const usual_degree = 12
-
-// A request that can't be met, with the reason to give the user.
-type Refusal { message: Text }
 
 fn main() -> u8 {
   // A file is only ever written in these two places.
@@ -89,7 +86,9 @@ fn run(command: Command) -> u8 {
   claim if succeeds and command is :ask(_, _, _) | :read(_, _) | :restore(_, _) { has_cautioned() }
 
   // A forgery is of the text that was decoded.
-  claim before forge(_, letters, _) { last decode_text returned decoded and letters == decoded }
+  claim before forge(_, letters, _) {
+    last inscription.decode returned decoded and letters == decoded
+  }
 
   // A warning comes once at most, and after the report.
   claim before warn_of_colour() { has_cautioned() and not warn_of_colour called }
@@ -120,7 +119,7 @@ fn run(command: Command) -> u8 {
     :splash(file, settings) => splash(checked_path(file), settings)
     :repaint(file, settings) => repaint(checked_path(file), settings)
     :forge(file, text, settings) => {
-      letters = decode_text(system.raw_name_bytes(text))  // Only this is refused before FILE.
+      letters = inscription.from_argument(text)  // Only this is refused before FILE.
       forge(checked_path(file), letters, settings)
     }
     :ask(file, position, settings) => return ask(checked_path(file), position, settings)
@@ -141,14 +140,18 @@ fn checked_path(file: cli.File) -> Path {
 
 fn build(path: Path, text: Text?, settings: options.Build) {
   claim before saving.create(to, written, tiles) {
-    to == path and any decode_text returned letters { written.hides(tiles, letters) }
+    to == path and any inscription.decode returned letters { written.hides(tiles, letters) }
   }
 
   claim if succeeds { saving.create returned _ }
 
-  letters =
-    decode_text(if text is some(given) { system.raw_name_bytes(given) } else { read_input() })
-  degree = choose_degree(letters.size, settings.degree)
+  letters = if text is some(given) {
+    inscription.from_argument(given)
+  } else {
+    inscription.from_input()
+  }
+
+  degree = inscription.choose_degree(letters.size, settings.degree)
   symbols = alphabet.covering(letters)
     else fail Refusal { message: "the text has more than {order} different letters" }
   values = symbols.spell(letters) else panic("the alphabet was made for these letters")
@@ -208,38 +211,13 @@ fn repaint(path: Path, settings: options.Repaint) {
 
 fn forge(path: Path, letters: [Char], settings: options.Forge) {
   // The tiles that it swaps in are from a forgery of the text, made for the file's own header.
-  claim before vandal.forge(_, _, _, forgery) {
-    last loading.source_header returned found and is_forgery(forgery, found, letters)
+  claim before vandal.forge(_, _, _, forged) {
+    last loading.source_header returned found and is_forgery(forged, found, letters)
   }
 
   vandalise(path, settings.output?.path(), settings.seed, (found, edit tiles, edit rng) => {
-    vandal.forge(edit tiles, edit rng, settings.percent, encode_forgery(found, letters))
+    vandal.forge(edit tiles, edit rng, settings.percent, forgery.encode(found, letters))
   })
-}
-
-// Whether these tiles, under this header, say the letters and then nothing but spaces.
-spec fn is_forgery(tiles: [u8], found: Header, letters: [Char]) -> Bool {
-  letters.size <= found.letter_count
-    and found.hides(tiles, letters + range_list(letters.size, found.letter_count).map(_ => ' '))
-}
-
-// The header is out of a vandal's reach, so a forgery has to keep to its length and its alphabet.
-fn encode_forgery(found: Header, letters: [Char]) -> List<u8> {
-  claim if succeeds { is_forgery(result, found, letters) }
-  claim succeeds
-    == (letters.size <= found.letter_count
-      and letters.all(letter => found.alphabet.letters.has(letter))
-      and (letters.size == found.letter_count or found.alphabet.letters.has(' ')))
-
-  if letters.size > found.letter_count { fail too_few_letters(found) }
-  var values = found.alphabet.spell(letters)
-    else fail Refusal { message: "the text has a letter that this mosaic's alphabet lacks" }
-  if values.size < found.letter_count {
-    space = found.alphabet.letters.find(' ') else fail no_padding(found)
-    values.grow_to(found.letter_count, space)
-  }
-
-  reed_muller.encode(values, found.degree)
 }
 
 // Saves one act of vandalism, and shows which tiles it changed.
@@ -461,48 +439,6 @@ fn plan_for(found: Header, settings: options.Restore, seed: Int) -> Plan {
 }
 
 fn warn_of_colour() { io.print_error(report.colour_warning) }
-
-fn decode_text(bytes: [u8]) -> List<Char> {
-  claim if succeeds {
-    bytes.utf8() is some(decoded) and result == decoded.char_list()
-  }
-
-  decoded = bytes.utf8() else fail Refusal { message: "the text isn't UTF-8" }
-  if decoded.is_empty() { fail Refusal { message: "the text is empty" } }
-  decoded.char_list()
-}
-
-// Returns standard input without its last line ending.
-fn read_input() -> List<u8> {
-  // A letter takes at most four bytes, and a line ending two.
-  input = io.read_stdin(4 * capacity(max_degree) + 2) catch io.Error { reason: :too_large, .. } {
-    fail too_long(max_degree)
-  }
-
-  copy (input.strip_suffix("\r\n") else input.strip_suffix("\n") else input[..])
-}
-
-fn choose_degree(letter_count: Size, requested: Degree?) -> Degree {
-  for degree in (requested else usual_degree)..=(requested else max_degree) {
-    if letter_count <= capacity(degree) { return degree }
-  }
-
-  fail too_long(requested else max_degree)
-}
-
-fn too_long(degree: Degree) -> Refusal {
-  room = capacity(degree).with_noun("letter")
-  Refusal { message: "the text is too long: degree {degree} holds {room}" }
-}
-
-fn too_few_letters(header: Header) -> Refusal {
-  Refusal { message: "the inscription has only {header.letter_count.with_noun("letter")}" }
-}
-
-fn no_padding(header: Header) -> Refusal {
-  length = header.letter_count.with_noun("letter")
-  Refusal { message: "this mosaic's alphabet has no space for padding, so the text needs {length}" }
-}
 
 fn locate(header: Header, position: options.Position) -> Point {
   if position > header.letter_count { fail too_few_letters(header) }
