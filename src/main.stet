@@ -12,8 +12,7 @@ import ./header { Flaw, Header }
 import ./inscription
 import ./mending { Plan, Restoration }
 import ./options { Command }
-import ./picture
-import ./plane { Point, tile_count }
+import ./plane { Point }
 import ./recovery { Original, is_query }
 import ./reed_muller
 import ./refusal { Refusal, too_few_letters }
@@ -158,8 +157,7 @@ fn build(path: Path, text: Text?, settings: options.Build) {
 
   new_header = Header { degree, letter_count: letters.size, alphabet: symbols }
   saving.create(path, new_header, reed_muller.encode(values, degree))
-  Console.print("Hid {letters.size.with_noun("letter")} in {tile_count.with_commas()} tiles.")
-  Console.print(report.limit_sentence(degree))
+  Console.print(report.building(new_header))
 }
 
 fn show(path: Path) {
@@ -167,20 +165,12 @@ fn show(path: Path) {
 
   mosaic = loading.open(path)
   tiles = mosaic.all_tiles()
-  if terminal.palette(:output) is :ansi256 | :true_color {
-    is_wide = Terminal.size(:output) is :ok(columns, _) and columns >= order
-    Console.print(picture.coloured(tiles, if is_wide { 1 } else { 2 }))
-    if not is_wide {
-      Console.print("This is every second tile. Widen the window to {order} columns to see all.")
-    }
-  } else {
-    Console.print(picture.plain(tiles))
-    Console.print("Dots are tiles the colour of chalk or paint. A few are so by chance.")
-  }
+  Console.print(report.showing(mosaic.header, tiles, choose_screen()))
+}
 
-  letters = mosaic.header.letter_count.with_noun("letter")
-  Console.print("{order} by {order} tiles hide {letters}.")
-  Console.print(report.limit_sentence(mosaic.header.degree))
+fn choose_screen() -> report.Screen {
+  if terminal.palette(:output) is not :ansi256 | :true_color { return :plain }
+  if Terminal.size(:output) is :ok(columns, _) and columns >= order { :wide } else { :narrow }
 }
 
 fn scratch(path: Path, settings: options.Scratch) {
@@ -237,8 +227,7 @@ fn vandalise<E>(
     plane.differences(before, tiles)
   })
 
-  Console.print(picture.map(changed))
-  Console.print("Changed {report.share(changed.size)}, shown as dots. Seed {seed}.")
+  Console.print(report.vandalism(changed, seed))
 }
 
 fn ask(path: Path, position: options.Position, settings: options.Ask) -> u8 {
@@ -308,7 +297,7 @@ fn ask(path: Path, position: options.Position, settings: options.Ask) -> u8 {
     recovery.query_is_right(original, inspections, position - 1, settings.lines)
   }
 
-  Console.print("Letter {position} of {mosaic.header.letter_count} is at {point}. Seed {seed}.")
+  Console.print(report.query_heading(mosaic.header, position, point, seed))
   Console.print(report.query(mosaic.header, inspections, settings.detail))
   if restorer.is_won_by_colour(inspections, mosaic.header.degree) { warn_of_colour() }
   if restorer.answer(inspections) is none { exit_declined } else { 0 }
@@ -414,10 +403,7 @@ fn restore(path: Path, settings: options.Restore) -> u8 {
   }
 
   Console.print(report.restoration(found, done, seed, settings.detail, settings.dry_run))
-  if found.degree > 0 and done.is_whole and done.tiles.all(tile => tile == done.tiles[0]) {
-    warn_of_colour()
-  }
-
+  if done.is_won_by_colour(found.degree) { warn_of_colour() }
   if done.is_whole { 0 } else { exit_not_whole }
 }
 

@@ -23,6 +23,12 @@ pub data Pass { tiles: List<u8>, changed: Size, undecided: Size }
 // found.
 pub data Restoration { passes: List<Pass>, tiles: List<u8>, changed: List<Point>, is_whole: Bool }
 
+// Whether the result is a whole mosaic that's all one value, as chalk or paint would leave it. At
+// degree 0 every whole mosaic is like that, so it doesn't count.
+pub fn Restoration.is_won_by_colour(self, degree: Degree) -> Bool {
+  degree > 0 and @is_whole and @tiles.all(tile => tile == @tiles[0])
+}
+
 // Whether a tile has the value that more than half of its lines vote for, or else is as it was.
 spec fn follows_vote(inspections: [Inspection], before: Int, after: Int) -> Bool {
   (every value: Element {

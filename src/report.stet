@@ -1,9 +1,9 @@
-// Words the restorer's findings.
+// Words what each command prints.
 import ./field { Element, order }
 import ./header { Header }
 import ./mending { Restoration }
 import ./picture
-import ./plane { Line, tile_count }
+import ./plane { Line, Point, tile_count }
 import ./reed_muller { Degree, letter_point }
 import ./reed_solomon { correction_limit, word_size }
 import ./restorer { Inspection, inspected_points }
@@ -13,6 +13,9 @@ pub type Detail = map | list | brief
 
 // How a restoration's report shows the tiles that changed.
 pub type ChangeDetail = map | brief
+
+// What `show` draws on. The last two have colours, and a wide one has a column for each tile.
+pub type Screen = plain | narrow | wide
 
 const gap = "░"
 
@@ -24,14 +27,47 @@ pub const caution = """
 pub const colour_warning =
   "Warning: one colour won the vote, so this may be chalk or paint, and not the inscription."
 
-pub fn limit_sentence(degree: Degree) -> Text {
+pub fn building(header: Header) -> Text {
+  "Hid {header.letter_count.with_noun("letter")} in {tile_count.with_commas()} tiles.\n"
+    + limit_sentence(header.degree)
+}
+
+pub fn showing(header: Header, tiles: [u8], screen: Screen) -> Text {
+  drawing = match screen {
+    :plain => picture.plain(tiles)
+      + "\nDots are tiles the colour of chalk or paint. A few are so by chance."
+    :narrow => picture.coloured(tiles, 2)
+      + "\nThis is every second tile. Widen the window to {order} columns to see all."
+    :wide => picture.coloured(tiles, 1)
+  }
+
+  letters = header.letter_count.with_noun("letter")
+  "{drawing}\n{order} by {order} tiles hide {letters}.\n{limit_sentence(header.degree)}"
+}
+
+pub fn vandalism(changed: [Point], seed: Int) -> Text { changes("Changed", changed, :map, seed) }
+
+// Returns which tiles a vandal or a restoration changed, and the seed that repeats it.
+fn changes(verb: Str, points: [Point], detail: ChangeDetail, seed: Int) -> Text {
+  match detail {
+    :map => "{picture.map(points)}\n{verb} {share(points.size)}, shown as dots. Seed {seed}."
+    :brief => "{verb} {share(points.size)}. Seed {seed}."
+  }
+}
+
+fn limit_sentence(degree: Degree) -> Text {
   "At degree {degree}, a line can correct {correction_limit(degree)} of its {word_size} tiles."
 }
 
 // Returns a count of tiles, and how much of the mosaic that is.
-pub fn share(count: Size) -> Text {
+fn share(count: Size) -> Text {
   percent = 100.0 * F64(count) / F64(tile_count)
   "{count.with_commas()} of {tile_count.with_commas()} tiles ({percent.to_fixed(1)}%)"
+}
+
+// The position counts from 1.
+pub fn query_heading(header: Header, position: Int, point: Point, seed: Int) -> Text {
+  "Letter {position} of {header.letter_count} is at {point}. Seed {seed}."
 }
 
 // Whether a query's report ends with this verdict, on a line of its own, and then the caution.
@@ -138,10 +174,8 @@ pub fn restoration(
     text.add("and {pass.undecided.with_commas()} had no majority.\n")
   }
 
-  if detail is :map { text.add("{picture.map(done.changed)}\n") }
-  text.add("{if is_dry_run { "Would change" } else { "Changed" }} {share(done.changed.size)}")
-  if detail is :map { text.add(", shown as dots") }
-  text.add(". Seed {seed}.\n")
+  verb = if is_dry_run { "Would change" } else { "Changed" }
+  text.add("{changes(verb, done.changed, detail, seed)}\n")
   if done.is_whole {
     text.add("The result is whole, and says:\n{own_letters(header, done.tiles)}")
   } else {
@@ -179,8 +213,8 @@ fn printable(letter: Char) -> Text {
 // A line that couldn't be corrected has no strip, since nobody knows which of its tiles are wrong.
 fn tile_strip(inspection: Inspection) -> Text {
   correction = inspection.correction else return ""
-  changes = List.filled_by(word_size, index => correction.changes(inspection.tiles, index))
-  "  {picture.strip(changes)}\n"
+  is_changed = List.filled_by(word_size, index => correction.changes(inspection.tiles, index))
+  "  {picture.strip(is_changed)}\n"
 }
 
 fn tile_list(inspection: Inspection) -> Text {
