@@ -49,7 +49,8 @@ pub fn Line.point(self, steps: Element) -> Point {
   Point { x: (@start.x + steps * right) % order, y: (@start.y + steps * down) % order }
 }
 
-// Different lines from one start share no other tile, and no line comes to a tile twice.
+// Different lines from one start share no other tile, and no line comes to a tile twice. Nothing
+// calls this, but README.md's promise about a query's lines rests on it.
 pub proof fn lines_only_meet_at_start(a: Line, a_steps: Element, b: Line, b_steps: Element) {
   require a.start == b.start, a_steps != 0
 

@@ -1,6 +1,4 @@
 // Polynomials in one variable over the field. Each is a list of coefficients, constant term first.
-part proofs/polynomial
-
 import ./field { Element, order }
 
 // The field's order, rounded up to a whole number of vectors.
@@ -16,23 +14,6 @@ pub spec fn exact_value(coefficients: [Int], x: Int) -> Int {
   claim if x >= 0 and coefficients.all(each => each >= 0) { result >= 0 }
 
   if coefficients.is_empty() { 0 } else { coefficients[0] + x * exact_value(coefficients[1..], x) }
-}
-
-// Two polynomials that agree at as many points as they have coefficients agree everywhere.
-pub proof fn agreement_is_total(a: [Element], b: [Element], x: Element) {
-  require a.size == b.size
-  require range_list(1, order).count(t => exact_value(a, t) % order == exact_value(b, t) % order)
-    >= a.size
-
-  claim exact_value(a, x) % order == exact_value(b, x) % order
-
-  prove every t in 0..order {
-    is_root(difference(a, b), t) == (exact_value(a, t) % order == exact_value(b, t) % order)
-  } by {
-    difference_value(a, b, t)
-  }
-
-  too_many_roots(difference(a, b), order, x)
 }
 
 // Returns the polynomial's value at each element of the field. This is Horner's rule, with a

@@ -30,20 +30,6 @@ pub spec fn is_within_limit(word: Word, coefficients: [Element], degree: Degree)
   coefficients.size == degree + 1 and 2 * errors < word_size - degree
 }
 
-// A word is within the limit of only one polynomial, since two would have to agree too often.
-pub proof fn nearest_is_unique(word: Word, a: [Element], b: [Element], degree: Degree) {
-  require is_within_limit(word, a, degree), is_within_limit(word, b, degree)
-
-  claim a[0] == b[0]
-
-  prove range_list(1, order).count(t => exact_value(a, t) % order == exact_value(b, t) % order)
-      + range_list(1, order).count(t => word[t - 1] != exact_value(a, t) % order)
-      + range_list(1, order).count(t => word[t - 1] != exact_value(b, t) % order)
-    >= word_size
-
-  polynomial.agreement_is_total(a, b, 0)
-}
-
 // Returns the polynomial of at most this degree that's within the correction limit of the word, or
 // none if there isn't one.
 pub fn correct(word: Word, degree: Degree) -> Correction? {

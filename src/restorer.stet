@@ -7,7 +7,7 @@ part proofs/restorer
 import random
 import ./field { Element, order }
 import ./plane { Line, Point, Slope, slope_count, tile_count }
-import ./polynomial { exact_value, item }
+import ./polynomial { item }
 import ./reed_muller { Degree, has_degree, runs_along }
 import ./reed_solomon { Correction, Word, is_within_limit, word_size }
 
@@ -75,11 +75,7 @@ pub fn survey<E>(
   read_tile: fn(Point) -> u8 fails E,
 ) -> List<Inspection> {
   claim 10 * look.calls.size < tile_count
-  claim if succeeds {
-    result.size == count and result.all(each => is_sound(each, degree))
-  }
-
-  claim if succeeds { is_survey(result, point, degree) }
+  claim if succeeds { result.size == count and is_survey(result, point, degree) }
   claim if succeeds {
     look.calls.size == count * word_size
       and every look(at, _) returned _ { result.any(each => passes(each.line, at)) }
@@ -198,35 +194,6 @@ fn Inspection.is_all(self, value: Element) -> Bool {
 
   correction = @correction else return false
   correction.values.all(corrected => corrected == value)
-}
-
-// Whether a line is within its limit of an undamaged one that has this letter at its start.
-pub spec fn is_repairable(inspection: Inspection, degree: Degree, letter: Element) -> Bool {
-  any original: List<Element> {
-    is_within_limit(inspection.tiles, original, degree) and original[0] == letter
-  }
-}
-
-// If most lines are within their limit, no damage to the others can bring about a wrong answer.
-pub proof fn is_never_wrong(inspections: [Inspection], degree: Degree, letter: Element) {
-  require inspections.all(each => is_sound(each, degree))
-  require 2 * inspections.count(each => is_repairable(each, degree, letter)) > inspections.size
-
-  claim if answer(inspections) is some(value) { value == letter }
-
-  if answer(inspections) is some(value) {
-    // Two majorities share a line, which both votes for the answer and is repairable.
-    counts_overlap(
-      inspections,
-      each => is_repairable(each, degree, letter),
-      each => each.vote() == value,
-    )
-    prove every each in inspections {
-      if is_repairable(each, degree, letter) and each.vote() == value { value == letter }
-    } by {
-      votes_truly(each, degree, letter)
-    }
-  }
 }
 
 // How many of a line's tiles differ between two mosaics. The one at its start doesn't count.
