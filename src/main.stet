@@ -377,7 +377,7 @@ fn restore(path: Path, settings: options.Restore) -> u8 {
       and last loading.source_header returned found
       and last Plan.restore(plan, _) returned done
       and plan
-        == Plan { degree: found.degree, lines: settings.lines, passes: settings.passes, seed }
+        == Plan { degree: found.degree, lines: settings.lines, pass_limit: settings.passes, seed }
       and last Console.print(printed) returned _
       and printed == report.restoration(found, done, seed, settings.detail, settings.dry_run)
       and report.judges(printed, found, done.tiles, is_polynomial(done.tiles, found.degree))
@@ -421,7 +421,7 @@ fn restore_and_save(path: Path, settings: options.Restore, seed: Int) -> (Header
 }
 
 fn plan_for(found: Header, settings: options.Restore, seed: Int) -> Plan {
-  Plan { degree: found.degree, lines: settings.lines, passes: settings.passes, seed }
+  Plan { degree: found.degree, lines: settings.lines, pass_limit: settings.passes, seed }
 }
 
 fn warn_of_colour() { io.print_error(report.colour_warning) }

@@ -14,14 +14,19 @@ pub const max_passes = 20
 pub type PassCount = Int where 1 <= it <= max_passes
 
 // All that decides a restoration, apart from the tiles.
-pub data Plan { degree: Degree, lines: LineCount, passes: PassCount, seed: Int }
+pub data Plan { degree: Degree, lines: LineCount, pass_limit: PassCount, seed: Int }
 
 // The tiles that a pass left, how many of them it changed, and how many had no majority.
-pub data Pass { tiles: List<u8>, changed: Size, undecided: Size }
+pub data Pass { tiles: List<u8>, changed_count: Size, undecided_count: Size }
 
 // The tiles as the last pass left them, and the points where they differ from those that were
 // found.
-pub data Restoration { passes: List<Pass>, tiles: List<u8>, changed: List<Point>, is_whole: Bool }
+pub data Restoration {
+  passes: List<Pass>,
+  tiles: List<u8>,
+  changed_points: List<Point>,
+  is_whole: Bool,
+}
 
 // Whether the result is a whole mosaic that's all one value, as chalk or paint would leave it. At
 // degree 0 every whole mosaic is like that, so it doesn't count.
@@ -86,7 +91,7 @@ spec fn Plan.are_passes(self, found: [u8], passes: [Pass]) -> Bool {
 }
 
 spec fn Plan.calls_for_another(self, pass: Pass) -> Bool {
-  pass.changed > 0 and not is_polynomial(pass.tiles, @degree)
+  pass.changed_count > 0 and not is_polynomial(pass.tiles, @degree)
 }
 
 // Makes passes until one leaves the mosaic whole or changes nothing, or the plan allows no more.
@@ -100,9 +105,9 @@ pub fn Plan.restore(self, found: [u8]) -> Restoration {
   // It stops just when it should, and the result is what the last pass left.
   claim result.passes.last() is some(last)
     and last.tiles == result.tiles
-    and result.passes.size <= @passes
+    and result.passes.size <= @pass_limit
     and (every pass in result.passes[..result.passes.size - 1] { @calls_for_another(pass) })
-    and (result.passes.size == @passes or not @calls_for_another(last))
+    and (result.passes.size == @pass_limit or not @calls_for_another(last))
 
   var passes = List<Pass>(), tiles = copy found
   loop {
@@ -113,8 +118,13 @@ pub fn Plan.restore(self, found: [u8]) -> Restoration {
     tiles = pass.tiles
     passes.push(pass)
     is_whole = wholeness.is_whole(tiles, @degree)
-    if is_whole or pass.changed == 0 or passes.size == @passes {
-      return Restoration { passes, changed: plane.differences(found, tiles), tiles, is_whole }
+    if is_whole or pass.changed_count == 0 or passes.size == @pass_limit {
+      return Restoration {
+        passes,
+        changed_points: plane.differences(found, tiles),
+        tiles,
+        is_whole,
+      }
     }
   }
 }
@@ -124,7 +134,7 @@ fn Plan.pass(self, number: Size, tiles: [u8]) -> Pass {
   require number < max_passes, tiles.size == tile_count
 
   claim result.tiles.size == tile_count and @is_pass(number, tiles, result.tiles)
-  claim (result.changed == 0) == (result.tiles == tiles)
+  claim (result.changed_count == 0) == (result.tiles == tiles)
 
   answers = parallel.filled_by(tile_count, index => restorer.answer(@poll(number, tiles, index)))
   after =
@@ -145,8 +155,8 @@ fn Plan.pass(self, number: Size, tiles: [u8]) -> Pass {
   }
 
   Pass {
-    changed: plane.differences(tiles, after).size,
-    undecided: answers.count(answer => answer is none),
+    changed_count: plane.differences(tiles, after).size,
+    undecided_count: answers.count(answer => answer is none),
     tiles: after,
   }
 }

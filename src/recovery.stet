@@ -6,6 +6,7 @@ import ./header { Header, file_size }
 import ./plane { Point, tile_count }
 import ./polynomial { item }
 import ./reed_muller { Degree, letter_point }
+import ./reed_solomon { word_size }
 import ./restorer { Inspection, LineCount, is_survey, is_taken_from }
 import ./storage/loading { Reader }
 
@@ -86,7 +87,7 @@ pub fn query_file(
   // It fetches one tile for each that the survey looks at, and reads nothing else.
   claim never uses files except [Reader.tile]
   claim if succeeds { Reader.tile.calls.size == restorer.look.calls.size }
-  claim if succeeds { restorer.look.calls.size == 156 * count }
+  claim if succeeds { restorer.look.calls.size == word_size * count }
 
   // These two carry what the file holds through the closure, for the last claim.
   claim every tiles: List<u8> {

@@ -13,6 +13,8 @@ import ./reed_muller { Degree }
 
 pub const word_size = unit_count
 
+claim word_size == 156  // README.md promises that a query reads this many tiles for each line.
+
 // Item i is the value at i + 1. A byte that's outside the field is one more wrong value.
 pub type Word = [u8; word_size]
 

@@ -170,12 +170,12 @@ pub fn restoration(
 
   var text = ""
   for i, pass in done.passes {
-    text.add("Pass {i + 1}: changed {pass.changed.with_noun("tile")}, ")
-    text.add("and {pass.undecided.with_commas()} had no majority.\n")
+    text.add("Pass {i + 1}: changed {pass.changed_count.with_noun("tile")}, ")
+    text.add("and {pass.undecided_count.with_commas()} had no majority.\n")
   }
 
   verb = if is_dry_run { "Would change" } else { "Changed" }
-  text.add("{changes(verb, done.changed, detail, seed)}\n")
+  text.add("{changes(verb, done.changed_points, detail, seed)}\n")
   if done.is_whole {
     text.add("The result is whole, and says:\n{own_letters(header, done.tiles)}")
   } else {

@@ -57,7 +57,7 @@ pub spec fn is_survey(inspections: [Inspection], point: Point, degree: Degree) -
 }
 
 // Whether the point is on the line, and isn't its start.
-pub spec fn passes(line: Line, point: Point) -> Bool {
+pub spec fn goes_through(line: Line, point: Point) -> Bool {
   any steps in 1..order { line.point(steps) == point }
 }
 
@@ -78,7 +78,7 @@ pub fn survey<E>(
   claim if succeeds { result.size == count and is_survey(result, point, degree) }
   claim if succeeds {
     look.calls.size == count * word_size
-      and every look(at, _) returned _ { result.any(each => passes(each.line, at)) }
+      and every look(at, _) returned _ { result.any(each => goes_through(each.line, at)) }
   }
 
   claim every mosaic: List<u8> {
@@ -91,7 +91,7 @@ pub fn survey<E>(
     invariant look.calls.size == done * word_size
     invariant inspections.size == done
     invariant every look(at, _) returned _ {
-      any i in 0..done { passes(lines[i], at) }
+      any i in 0..done { goes_through(lines[i], at) }
     }
 
     invariant every i, each in inspections {
@@ -135,14 +135,14 @@ fn inspect<E>(line: Line, degree: Degree, read_tile: fn(Point) -> u8 fails E) ->
   claim look.calls.size <= word_size
   claim if succeeds { look.calls.size == word_size and is_sound(result, degree) }
   claim if succeeds { result.line == line and is_complete(result, degree) }
-  claim every look(at, _) returned _ { passes(line, at) }
+  claim every look(at, _) returned _ { goes_through(line, at) }
   claim every mosaic: List<u8> {
     if succeeds and has_read(mosaic) { is_taken_from(result, mosaic) }
   }
 
   var tiles = [u8(0); word_size]
   for index in 0..word_size {
-    invariant every look(at, _) returned _ { passes(line, at) }
+    invariant every look(at, _) returned _ { goes_through(line, at) }
     invariant every mosaic: List<u8> {
       if has_read(mosaic) {
         every steps in 1..index + 1 { tiles[steps - 1] == tile_on(mosaic, line, steps) }
