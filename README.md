@@ -168,8 +168,8 @@ printed. Those about `ask` and `read` assume that the file has the header and th
 built with, that it doesn't change while it's read, and that reading it doesn't fail.
 
 The main claims are on `build`, `ask` and `read_all` in src/main.stet, in terms that
-src/recovery.stet defines. The algebra is in src/proofs/. Those about restoring are on `restore`
-there, and in src/mending.stet and src/wholeness.stet.
+src/queries.stet defines. The algebra is in src/proofs/. Those about restoring are on `restore`
+there, and in src/restoring.stet and src/wholeness.stet.
 
 ## What's only tested
 

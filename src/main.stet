@@ -10,19 +10,19 @@ import ./field { order }
 import ./forgery { is_forgery }
 import ./header { Flaw, Header }
 import ./inscription
-import ./mending { Plan, Restoration }
 import ./options { Command }
 import ./plane { Point }
-import ./recovery { Original, is_query }
+import ./queries { Original, is_query }
 import ./reed_muller
 import ./refusal { Refusal, too_few_letters }
 import ./report
-import ./restorer
+import ./restoring { Plan, Restoration }
 import ./storage/loading
 import ./storage/places
 import ./storage/saving
 import ./storage/turns
 import ./vandal
+import ./voting
 import ./wholeness { is_polynomial }
 
 const exit_declined = 1
@@ -232,14 +232,14 @@ fn vandalise<E>(
 
 fn ask(path: Path, position: options.Position, settings: options.Ask) -> u8 {
   // It reads the header, and then only the tiles that one survey asks for.
-  claim restorer.survey.calls.size <= 1
-  claim never uses files except [loading.open, recovery.query_file]
+  claim voting.survey.calls.size <= 1
+  claim never uses files except [loading.open, queries.query_file]
   claim if succeeds { has_cautioned() }
 
   // Whatever the lines hold, it gives an answer only if they have a majority.
   claim if succeeds {
-    any recovery.query_file returned inspections {
-      if restorer.answer(inspections) is none {
+    any queries.query_file returned inspections {
+      if voting.answer(inspections) is none {
         result == 1 and has_concluded(report.no_answer_sentence(settings.lines))
       } else {
         result == 0
@@ -248,8 +248,8 @@ fn ask(path: Path, position: options.Position, settings: options.Ask) -> u8 {
   }
 
   claim if succeeds {
-    any recovery.query_file(_, surveyed, _, _) returned inspections {
-      (warn_of_colour called) == restorer.is_won_by_colour(inspections, surveyed.header.degree)
+    any queries.query_file(_, surveyed, _, _) returned inspections {
+      (warn_of_colour called) == voting.is_won_by_colour(inspections, surveyed.header.degree)
     }
   }
 
@@ -257,7 +257,7 @@ fn ask(path: Path, position: options.Position, settings: options.Ask) -> u8 {
   claim every original: Original {
     if is_file_from(path, original) and position <= original.text.size {
       fails io.Error
-        or (succeeds and any recovery.query_file returned inspections {
+        or (succeeds and any queries.query_file returned inspections {
           is_query(inspections, original.header, original.tiles_now(), position - 1, settings.lines)
             and if original.is_untouched() or original.is_mostly_intact(inspections) {
               result == 0 and any votes: Size {
@@ -274,7 +274,7 @@ fn ask(path: Path, position: options.Position, settings: options.Ask) -> u8 {
   point = locate(mosaic.header, position)
   seed = choose_seed(settings.seed)
   var rng = random.new(seed)
-  inspections = recovery.query_file(edit rng, mosaic, point, settings.lines)
+  inspections = queries.query_file(edit rng, mosaic, point, settings.lines)
   prove every original: Original {
     if is_file_from(path, original) {
       original.header == mosaic.header
@@ -291,16 +291,16 @@ fn ask(path: Path, position: options.Position, settings: options.Ask) -> u8 {
   prove every original: Original {
     if is_file_from(path, original)
         and (original.is_untouched() or original.is_mostly_intact(inspections)) {
-      original.is_letter(position - 1, restorer.answer(inspections))
+      original.is_letter(position - 1, voting.answer(inspections))
     }
   } by {
-    recovery.query_is_right(original, inspections, position - 1, settings.lines)
+    queries.query_is_right(original, inspections, position - 1, settings.lines)
   }
 
   Console.print(report.query_heading(mosaic.header, position, point, seed))
   Console.print(report.query(mosaic.header, inspections, settings.detail))
-  if restorer.is_won_by_colour(inspections, mosaic.header.degree) { warn_of_colour() }
-  if restorer.answer(inspections) is none { exit_declined } else { 0 }
+  if voting.is_won_by_colour(inspections, mosaic.header.degree) { warn_of_colour() }
+  if voting.answer(inspections) is none { exit_declined } else { 0 }
 }
 
 // Whether the file is one that was built from this original, and has stayed as it is while read.
@@ -324,7 +324,7 @@ fn read_all(path: Path, settings: options.Read) -> u8 {
 
   claim if succeeds {
     any loading.open returned opened {
-      (warn_of_colour called) == recovery.has_colour_won(opened.header.degree)
+      (warn_of_colour called) == queries.has_colour_won(opened.header.degree)
     }
   }
 
@@ -333,7 +333,7 @@ fn read_all(path: Path, settings: options.Read) -> u8 {
   claim every original: Original {
     if is_file_from(path, original) {
       fails io.Error
-        or (succeeds and any recovery.query_all returned reading {
+        or (succeeds and any queries.query_all returned reading {
           answers = reading.answers
           answers.size == original.text.size
             and (every index, answer in answers {
@@ -350,7 +350,7 @@ fn read_all(path: Path, settings: options.Read) -> u8 {
   tiles = mosaic.all_tiles()
   seed = choose_seed(settings.seed)
   var rng = random.new(seed)
-  reading = recovery.query_all(edit rng, mosaic.header, tiles, settings.lines)
+  reading = queries.query_all(edit rng, mosaic.header, tiles, settings.lines)
 
   Console.print(report.inscription(mosaic.header, reading.answers, seed))
   if reading.is_won_by_colour { warn_of_colour() }

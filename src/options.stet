@@ -1,10 +1,10 @@
 // The command line. The comments beside the cases and fields are its help.
 import cli
-import ./mending { PassCount }
 import ./reed_muller { Degree }
 import ./report { ChangeDetail, Detail }
-import ./restorer { LineCount }
+import ./restoring { PassCount }
 import ./vandal { Percent, Radius }
+import ./voting { LineCount }
 
 // Hides an inscription in a mosaic, lets you deface it, and recovers its letters.
 pub type Command =

@@ -1,12 +1,12 @@
 // Words what each command prints.
 import ./field { Element, order }
 import ./header { Header }
-import ./mending { Restoration }
 import ./picture
 import ./plane { Line, Point, tile_count }
 import ./reed_muller { Degree, letter_point }
 import ./reed_solomon { correction_limit, word_size }
-import ./restorer { Inspection, inspected_points }
+import ./restoring { Restoration }
+import ./voting { Inspection, inspected_points }
 
 // How a report shows the tiles that were inspected.
 pub type Detail = map | list | brief
@@ -79,11 +79,11 @@ pub spec fn concludes(report: [u8], sentence: [u8]) -> Bool {
 pub fn query(header: Header, inspections: [Inspection], detail: Detail) -> Text {
   claim never panics
   claim result.ends_with(caution)
-  claim if restorer.answer(inspections) is some(value) {
+  claim if voting.answer(inspections) is some(value) {
     letter = header.alphabet.letters[value]
     concludes(
       result,
-      answer_sentence(letter, restorer.votes_for(inspections, value), inspections.size),
+      answer_sentence(letter, voting.votes_for(inspections, value), inspections.size),
     )
   } else {
     concludes(result, no_answer_sentence(inspections.size))
@@ -242,8 +242,8 @@ fn finding(header: Header, inspection: Inspection) -> Text {
 }
 
 fn verdict(header: Header, inspections: [Inspection]) -> Text {
-  value = restorer.answer(inspections) else return no_answer_sentence(inspections.size)
-  votes = restorer.votes_for(inspections, value)
+  value = voting.answer(inspections) else return no_answer_sentence(inspections.size)
+  votes = voting.votes_for(inspections, value)
   answer_sentence(header.alphabet.letters[value], votes, inspections.size)
 }
 

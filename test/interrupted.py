@@ -3,7 +3,7 @@
 # finished one, and running it again has to finish the work.
 #
 # A simulation would make a pass for each fault, which takes too long in a test's build. The save
-# itself is the vandals', which src/main.tests does put through every fault.
+# itself is the vandals', which src/scenes/failing_disk.tests does put through every fault.
 import os
 import pathlib
 import subprocess

@@ -1,5 +1,5 @@
 // How a line that's within its limit votes.
-part of restorer
+part of voting
 
 proof fn intact_line_votes(inspection: Inspection, degree: Degree, clean: [u8], damaged: [u8]) {
   require has_degree(clean, degree), is_complete(inspection, degree)

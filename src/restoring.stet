@@ -1,12 +1,12 @@
-// Restores a whole mosaic, by putting every tile to the restorer's vote.
+// The passes of the `restore` command. Each makes a query for every tile, and keeps the answers.
 import parallel
 import random
 import ./field { Element }
 import ./plane { Point, tile_count }
 import ./polynomial { item }
-import ./recovery
+import ./queries
 import ./reed_muller { Degree, has_degree }
-import ./restorer { Inspection, LineCount, is_mostly_intact, is_survey, is_taken_from }
+import ./voting { Inspection, LineCount, is_mostly_intact, is_survey, is_taken_from }
 import ./wholeness { is_polynomial }
 
 pub const max_passes = 20
@@ -136,7 +136,7 @@ fn Plan.pass(self, number: Size, tiles: [u8]) -> Pass {
   claim result.tiles.size == tile_count and @is_pass(number, tiles, result.tiles)
   claim (result.changed_count == 0) == (result.tiles == tiles)
 
-  answers = parallel.filled_by(tile_count, index => restorer.answer(@poll(number, tiles, index)))
+  answers = parallel.filled_by(tile_count, index => voting.answer(@poll(number, tiles, index)))
   after =
     List.filled_by(tile_count, i => if answers[i] is some(value) { u8(value) } else { tiles[i] })
 
@@ -150,7 +150,7 @@ fn Plan.pass(self, number: Size, tiles: [u8]) -> Pass {
         after[index] == item(clean, index)
       }
     } by {
-      restorer.is_right(inspections, plane.point_at(index), @degree, clean, tiles)
+      voting.is_right(inspections, plane.point_at(index), @degree, clean, tiles)
     }
   }
 
@@ -171,5 +171,5 @@ fn Plan.poll(self, number: Size, tiles: [u8], index: Size) -> List<Inspection> {
   claim terminates
 
   var rng = random.stream(@seed, number * tile_count + index)
-  recovery.query_point(edit rng, tiles, plane.point_at(index), @degree, @lines)
+  queries.query_point(edit rng, tiles, plane.point_at(index), @degree, @lines)
 }

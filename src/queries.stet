@@ -1,4 +1,7 @@
-// Runs the restorer on a mosaic's file, and ties its vote to the text that was hidden there.
+// Gives the vote in voting.stet its tiles, and ties its answer to the text that was hidden.
+//
+// `query_file` reads tiles from disk for `ask`, and `query_all` asks for each letter for `read`.
+// `query_point` is for any tile of a loaded mosaic, letter or not, so `restore` uses it too.
 import io
 import random
 import ./field { Element }
@@ -7,8 +10,8 @@ import ./plane { Point, tile_count }
 import ./polynomial { item }
 import ./reed_muller { Degree, letter_point }
 import ./reed_solomon { word_size }
-import ./restorer { Inspection, LineCount, is_survey, is_taken_from }
 import ./storage/loading { Reader }
+import ./voting { Inspection, LineCount, is_survey, is_taken_from }
 
 // A file's contents, with what the restorer can't see: the text and the clean tiles that it was
 // built from. Only claims use this.
@@ -23,7 +26,7 @@ pub spec fn Original.tiles_now(self) -> [u8] { @file[min(header.size, @file.size
 pub spec fn Original.is_untouched(self) -> Bool { @tiles_now() == @clean }
 
 pub spec fn Original.is_mostly_intact(self, inspections: [Inspection]) -> Bool {
-  restorer.is_mostly_intact(inspections, @header.degree, @clean, @tiles_now())
+  voting.is_mostly_intact(inspections, @header.degree, @clean, @tiles_now())
 }
 
 // Whether an answer stands for the text's letter at this index.
@@ -57,13 +60,13 @@ pub proof fn query_is_right(
   require is_query(inspections, original.header, original.tiles_now(), index, count)
   require original.is_untouched() or original.is_mostly_intact(inspections)
 
-  claim original.is_letter(index, restorer.answer(inspections))
+  claim original.is_letter(index, voting.answer(inspections))
 
   degree = original.header.degree
 
   // An untouched mosaic is just the case of no damage.
-  restorer.untouched_is_intact(inspections, degree, original.clean)
-  restorer.is_right(
+  voting.untouched_is_intact(inspections, degree, original.clean)
+  voting.is_right(
     inspections,
     letter_point(degree, index),
     degree,
@@ -86,13 +89,13 @@ pub fn query_file(
 
   // It fetches one tile for each that the survey looks at, and reads nothing else.
   claim never uses files except [Reader.tile]
-  claim if succeeds { Reader.tile.calls.size == restorer.look.calls.size }
-  claim if succeeds { restorer.look.calls.size == word_size * count }
+  claim if succeeds { Reader.tile.calls.size == voting.look.calls.size }
+  claim if succeeds { voting.look.calls.size == word_size * count }
 
   // These two carry what the file holds through the closure, for the last claim.
   claim every tiles: List<u8> {
     if every Reader.tile(_, at) returned tile { tile == item(tiles, at.index()) } {
-      restorer.has_read(tiles)
+      voting.has_read(tiles)
     }
   }
 
@@ -114,7 +117,7 @@ pub fn query_file(
     }
   }
 
-  restorer.survey(edit rng, point, mosaic.header.degree, count, at => mosaic.tile(at))
+  voting.survey(edit rng, point, mosaic.header.degree, count, at => mosaic.tile(at))
 }
 
 // The answer for each letter, and whether one colour won the vote for any of them.
@@ -151,14 +154,14 @@ pub fn query_all(edit rng: random.Rng, found: Header, tiles: [u8], count: LineCo
     prove every original: Original {
       if original.is_source_of(found, tiles)
           and (original.is_untouched() or original.is_mostly_intact(inspections)) {
-        original.is_letter(index, restorer.answer(inspections))
+        original.is_letter(index, voting.answer(inspections))
       }
     } by {
       query_is_right(original, inspections, index, count)
     }
 
-    answers.push(restorer.answer(inspections))
-    if restorer.is_won_by_colour(inspections, found.degree) { is_won_by_colour = true }
+    answers.push(voting.answer(inspections))
+    if voting.is_won_by_colour(inspections, found.degree) { is_won_by_colour = true }
   }
 
   Reading { answers, is_won_by_colour }
@@ -166,7 +169,7 @@ pub fn query_all(edit rng: random.Rng, found: Header, tiles: [u8], count: LineCo
 
 // Whether one colour has won the vote for any letter so far.
 pub spec fn has_colour_won(degree: Degree) -> Bool {
-  any query_loaded returned inspections { restorer.is_won_by_colour(inspections, degree) }
+  any query_loaded returned inspections { voting.is_won_by_colour(inspections, degree) }
 }
 
 // Whether this is the original of a header and tiles that have been loaded.
@@ -180,7 +183,7 @@ pub spec fn Original.is_recovered(self, index: Int, answer: Element?, count: Int
   any query_loaded(index: asked) returned inspections {
     asked == index
       and is_query(inspections, @header, @tiles_now(), index, count)
-      and answer == restorer.answer(inspections)
+      and answer == voting.answer(inspections)
       and if @is_untouched() or @is_mostly_intact(inspections) { @is_letter(index, answer) }
   }
 }
@@ -194,7 +197,7 @@ fn query_loaded(
 ) -> List<Inspection> {
   require index < found.letter_count
 
-  claim restorer.has_read(tiles) and is_query(result, found, tiles, index, count)
+  claim voting.has_read(tiles) and is_query(result, found, tiles, index, count)
 
   query_point(edit rng, tiles, letter_point(found.degree, index), found.degree, count)
 }
@@ -207,11 +210,11 @@ pub fn query_point(
   degree: Degree,
   count: LineCount,
 ) -> List<Inspection> {
-  claim restorer.has_read(tiles)
+  claim voting.has_read(tiles)
   claim result.size == count and is_survey(result, point, degree)
   claim result.all(each => is_taken_from(each, tiles))
 
-  inspections = restorer.survey(edit rng, point, degree, count, at => tile_at(tiles, at))
+  inspections = voting.survey(edit rng, point, degree, count, at => tile_at(tiles, at))
   prove every tile_at(_, at) returned tile { tile == item(tiles, at.index()) }
 
   inspections

@@ -2,7 +2,10 @@
 //
 // Along a line, the mosaic is a polynomial in one variable, of no higher degree. So each line is
 // corrected as a Reed-Solomon word, and votes for its polynomial's value at the point.
-part proofs/restorer
+//
+// This is what SPEC.md calls the restorer. It knows nothing of files or letters, which queries.stet
+// brings in. The `restore` command's passes are in restoring.stet.
+part proofs/voting
 
 import random
 import ./field { Element, order }
