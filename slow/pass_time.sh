@@ -1,6 +1,7 @@
 #!/bin/sh
-# Times the slowest pass at 7 lines, which is at the lowest degree with nothing left to find. The
-# ticket allows a few seconds. It isn't in test/, whose scripts may get an unoptimized build.
+# Times the slowest pass at 7 lines, which is at the lowest degree with nothing left to find.
+# README.md says that a pass takes a few seconds at most, which is taken here to mean five. This
+# isn't in test/, whose scripts may get an unoptimized build.
 #
 # Run it in an empty folder, with PROGRAM set to what `stet build` makes.
 set -eu

@@ -54,31 +54,25 @@ def restoring(name, *arguments):
         child.wait()
 
 
-# A link that's both FILE and NAME is moved while a vandal waits for its turn.
 run("build", "a", "Carpe diem")
 run("build", "b", "Other text")
 run("scratch", "a", "--seed", "1", "--output", "a-scratched")
 run("scratch", "b", "--seed", "1", "--output", "b-scratched")
 a, b = contents("a"), contents("b")
-move_link("cur", "a")
-with restoring("a", "a"):
-    vandal = start("scratch", "cur", "--seed", "1", "--output", "cur")
-    time.sleep(1)
-    move_link("cur", "b")
-assert vandal.wait() == 0
-in_place = [(contents("a-scratched"), b), (a, contents("b-scratched"))]
-assert (contents("a"), contents("b")) in in_place, "a wall was lost"
 
-# A link that only FILE goes through is moved, after the command has found that NAME is FILE.
-pathlib.Path("a").write_bytes(a)
-pathlib.Path("b").write_bytes(b)
-move_link("cur", "a")
-with restoring("a", "a"):
-    vandal = start("scratch", "cur", "--seed", "1", "--output", "a")
-    time.sleep(1)
-    move_link("cur", "b")
-assert vandal.wait() == 0
-assert (contents("a"), contents("b")) in in_place, "a wall was lost"
+# FILE is a link, which is moved while a vandal waits for its turn. NAME is the same link, or else
+# the wall that it led to when the vandal started.
+in_place = [(contents("a-scratched"), b), (a, contents("b-scratched"))]
+for name in ["cur", "a"]:
+    pathlib.Path("a").write_bytes(a)
+    pathlib.Path("b").write_bytes(b)
+    move_link("cur", "a")
+    with restoring("a", "a"):
+        vandal = start("scratch", "cur", "--seed", "1", "--output", name)
+        time.sleep(1)
+        move_link("cur", "b")
+    assert vandal.wait() == 0, name
+    assert (contents("a"), contents("b")) in in_place, f"a wall was lost with --output {name}"
 
 # The mode of the wall that's to be saved is changed during the passes. The root user may write to a
 # write-protected file, so then it's saved as usual.

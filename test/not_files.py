@@ -12,10 +12,10 @@ endless, _writer = os.pipe()
 
 
 # Returns what a command says as it refuses, which has to be at once and with no trace.
-def refusal(command):
+def refusal(command, stdin=endless):
     before = (sorted(os.listdir()), pathlib.Path("wall").read_bytes())
     words = [program, *command.split()]
-    done = subprocess.run(words, stdin=endless, capture_output=True, timeout=20)
+    done = subprocess.run(words, stdin=stdin, capture_output=True, timeout=20)
     assert (done.returncode, done.stdout) == (2, b""), (command, done)
     assert (sorted(os.listdir()), pathlib.Path("wall").read_bytes()) == before, command
     return done.stderr.decode()
@@ -47,6 +47,10 @@ for names, kind in [(pipes, "it's a pipe"), (folders, "it's a folder")]:
         for command in commands:
             said = refusal(command.format(name))
             assert said.startswith(f'mosaic: "{name}": {kind}'), (command, said)
+
+# A pipe is refused even if it's given a whole mosaic.
+with subprocess.Popen(["cat", "wall"], stdout=subprocess.PIPE) as writer:
+    assert "it's a pipe" in refusal("restore /dev/stdin --dry-run", writer.stdout)
 
 # A dry run doesn't look at NAME, so a fault there mustn't come first in the real run either.
 for name in pipes + folders + others:
