@@ -26,7 +26,7 @@ pub fn save<E>(path: Path, make: fn(Existing) -> List<u8> fails E | io.Error) {
 
   // It only tries again if each earlier try was given up.
   claim before try_to_save(_, _, _) {
-    not try_to_save failed and every try_to_save returned has_saved { not has_saved }
+    not try_to_save failed and every try_to_save returned was_saved { not was_saved }
   }
 
   places.check_kind(path)
@@ -63,9 +63,13 @@ fn take_turn<E>(path: Path, target: Path, make: fn(Existing) -> List<u8> fails E
   {
     expected = permissions(target)
     io.update(target, max_bytes: file_size, bytes => {
-      // What's claimed of `make` holds of what's saved.
+      // `make` is given what the file held, so what's claimed of it holds of what's saved.
       claim if succeeds {
-        last make_contents(given, _) returned made and given == existing(bytes) and result == made
+        last make_contents(given, _) returned made and result == made and match given {
+          :missing => bytes is none
+          :contents(held) => bytes == held
+          :overlong => false
+        }
       }
 
       // They may have changed during the wait, and then the update has taken other ones.
