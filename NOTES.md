@@ -60,7 +60,8 @@
   the saved file's mode, owner or group changes meanwhile, it gives up its turn and starts again, so
   `restore` repeats its passes, and a command that was waiting may go first.
 - A save puts a new file under the name, so another hard link keeps the old tiles, and to `--output`
-  it's another name. A symbolic link is followed. Which wall is saved, and whether NAME is FILE, are
-  settled before the command waits, so moving a link after that changes neither.
-- A new NAME has a new file's usual permissions, and not FILE's. A file that already holds the
-  result isn't replaced, but it still has to be writable.
+  it's another name. A symbolic link is followed. Whether NAME is FILE is settled when the command
+  starts, and a link to a wall that's moved while it waits for its turn or works doesn't change
+  which wall is saved.
+- A new NAME has a new file's usual permissions, and not FILE's.
+- A file that already holds the result isn't replaced, but it still has to be writable.
