@@ -29,16 +29,14 @@ pub fn save<E>(path: Path, make: fn(Existing) -> List<u8> fails E | io.Error) {
     not try_to_save failed and every try_to_save returned was_saved { not was_saved }
   }
 
-  places.check_kind(path)
+  {
+    places.check_kind(path)
 
-  // It's the same file throughout, even if a link to it is moved.
-  target = file_details.resolve_link(path)
-  loop {
-    is_saved = try_to_save(path, target, make) catch io.Error { reason: :too_large, .. } {
-      fail_too_large(path, make)
-    }
-
-    if is_saved { return }
+    // It's the same file throughout, even if a link to it is moved.
+    target = file_details.resolve_link(path)
+    while not try_to_save(path, target, make) {}
+  } catch io.Error { reason: :too_large, .. } {
+    fail_too_large(path, make)
   }
 }
 
